@@ -1,0 +1,60 @@
+// Reads a recording, which has a line such as `1.250 snare` for each hit.
+
+// Silent bars are written too, so without a limit one mistyped time could ask for billions of them.
+const max_micros = 24 * 60 * 60 * 1_000_000
+
+// Microseconds since the first hit.
+pub type HitTime = Int where 0 <= it <= max_micros
+
+pub data Hit { time: HitTime, pad: Text }
+
+pub table Problem | message: Str {
+  not_a_hit       | "expected a time in seconds and a pad, such as `1.250 snare`"
+  bad_time        | "the time isn't a usable number of seconds"
+  bad_pad         | "the pad's name has a control character"
+  too_late        | "this hit is more than 24 hours after the first"
+}
+
+pub data BadLine { number: Int, problem: Problem }
+
+// A hit as its line gives it, by a clock that may have started at any time.
+data Entry { line_number: Int, micros: Int, pad: Text }
+
+// Returns the hits in the order that they were played, whatever the order of the lines.
+pub fn parse(text: Str) -> List<Hit> {
+  var entries = List<Entry>()
+  for index, line in text.lines() {
+    words = words_before_comment(line)
+    if not words.is_empty() { entries.push(parse_entry(words, index + 1)) }
+  }
+
+  entries.sort_by_int(entry => entry.micros)
+  entries.map(entry => entry.hit_since(entries[0].micros))
+}
+
+// Only a # that begins a word starts a comment, so that tom#1 and tom#2 are different pads.
+fn words_before_comment(line: Str) -> List<Str> {
+  var words = line.words().list()
+  if words.find_where(word => word.starts_with("#")) is some(at) { words.truncate(at) }
+  words
+}
+
+fn parse_entry(words: [Str], number: Int) -> Entry {
+  [seconds, pad] = words else fail BadLine { number, problem: :not_a_hit }
+  micros = parse_micros(seconds) else fail BadLine { number, problem: :bad_time }
+  if pad.chars.any(char => char.is_unsafe_to_print()) { fail BadLine { number, problem: :bad_pad } }
+
+  Entry { line_number: number, micros, pad }
+}
+
+fn parse_micros(seconds: Str) -> Int? {
+  number = try seconds.to_float()
+  (number * 1_000_000.0).round().to_int()
+}
+
+fn Entry.hit_since(self, first_micros: Int) -> Hit {
+  too_late = BadLine { number: @line_number, problem: :too_late }
+  elapsed = @micros.checked_sub(first_micros) else fail too_late
+  time = HitTime.of(elapsed) else fail too_late
+  Hit { time, pad: @pad }
+}

@@ -1,0 +1,40 @@
+test "times count from the first hit, and comments and blank lines are skipped" {
+  expect parse("# warm-up\n\n10.5 tom#1\r\n  10.75\ttom#2  # late\n")
+    == [Hit { time: 0, pad: "tom#1" }, Hit { time: 250_000, pad: "tom#2" }]
+  expect parse("# nothing yet\n").is_empty()
+}
+
+test "the clock may start anywhere" {
+  expect parse("1799382070.000001 a\n1799382070.5 a").map(hit => hit.time) == [0, 499_999]
+  expect parse("-0.25 a\n0.30000000000000004 a").map(hit => hit.time) == [0, 550_000]
+}
+
+test "a bad line is refused, with its number" {
+  expect parse("0 a\n\n{each("1", "snare", "1 floor tom")}") fails BadLine {
+    number: 3,
+    problem: :not_a_hit,
+  }
+
+  expect parse("{each("soon", "1,5", "NaN", "inf", "1e300")} a") fails BadLine {
+    number: 1,
+    problem: :bad_time,
+  }
+
+  expect parse("0 a\u{1b}[2J") fails BadLine { number: 1, problem: :bad_pad }
+}
+
+test "a recording may last 24 hours and no longer" {
+  expect parse("0 a\n86400 a").size == 2
+  expect parse("86400.000001 a\n0 a") fails BadLine { number: 1, problem: :too_late }
+  expect parse("-9e12 a\n9e12 a") fails BadLine { number: 2, problem: :too_late }
+}
+
+type Pad = kick | snare
+
+test "every line gives one hit, in order of time, even a repeated line" (lines: List<(u8, Pad)>) {
+  hits = parse(lines.map(((seconds, pad)) => "{seconds} {pad.name}").join("\n"))
+  played = lines.sorted_by(line => line.0)
+  expect hits == played.map(((seconds, pad)) => {
+    Hit { time: Int(seconds - played[0].0) * 1_000_000, pad: pad.name }
+  })
+}
