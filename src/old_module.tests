@@ -1,0 +1,42 @@
+// Plays a bar four times. It has a digit for each even step, which is how many pads are hit.
+fn play(bar: Str, beat_micros: Int) -> List<Int> {
+  var times = List<Int>()
+  for step, digit in bar.repeat(4).bytes {
+    times.grow_by(Int(digit - '0'), step * 4 * beat_micros / bar.size)
+  }
+
+  times
+}
+
+test "the beats of a rock groove, a shuffle, triplets and sixteenths are found" {
+  bar = each("21212121", "201201201201", "211211211211", "2111211121112111")
+  beat_micros = each(800_000, 600_000, 480_000)
+  expect OldModule.find_beats(play(bar, beat_micros), none, 1)
+    == List.filled_by(17, beat => beat * beat_micros)
+}
+
+test "a given tempo decides how even taps are grouped" {
+  taps = play("111111111111", 600_000)
+  expect OldModule.find_beats(taps, 100, 1)[1] == 600_000
+  expect OldModule.find_beats(taps, 150, 1)[1] == 400_000
+}
+
+test "the beats follow a player who speeds up" {
+  times = List.filled_by(64, beat => 600_000 * beat - 500 * beat * beat)
+  beats = OldModule.find_beats(times, none, 1)
+  for index, time in times { expect (beats[index] - time).abs() < 10_000 }
+}
+
+test "the first hit after a long pause is on a beat" {
+  beats = OldModule.find_beats([0, 500_000, 1_000_000, 9_200_000, 9_700_000], 120, 1)
+  expect beats.last_items(4) == [8_500_000, 9_200_000, 9_700_000, 10_200_000]
+}
+
+test "a lone hit gets the usual tempo, and as many spare beats as were asked for" {
+  expect OldModule.find_beats([0], none, 2) == [0, 600_000, 1_200_000]
+}
+
+test "hits snap to the nearest quarter of their beat, which mangles a triplet" {
+  expect OldModule.snap([0, 200, 400, 590, 900], [0, 600, 1000]) == [0, 1, 3, 4, 7]
+  expect OldModule.snap([74, 75, 599], [0, 600]) == [0, 1, 4]
+}
