@@ -1,0 +1,79 @@
+// Stretches of musical time, and their division into two or three.
+
+// A beat is a quarter note. With this many ticks, every division down to the shortest note is
+// exact.
+pub const beat_ticks = 432
+const whole_ticks = 4 * beat_ticks
+const shortest_ticks = whole_ticks / 64
+
+// The number of beats in a bar.
+pub type Meter = Int where 1 <= it <= 32
+
+pub type Parts = Int where 2 <= it <= 3
+
+// The time that one note or rest takes, and how it's written.
+pub type Span {
+  pub readonly start: Size,  // in ticks from the first beat
+  pub readonly ticks: Size,
+  pub readonly value: Size,        // 4 for a quarter note, 8 for an eighth, and so on
+  pub readonly nesting: Size = 0,  // how many triplets it's inside
+  pub readonly opens: Size = 0,    // how many of those begin with it
+  pub readonly closes: Size = 0,   // and how many end with it
+}
+  // It lasts as long as it's written: 1/value of a whole note, times 2/3 for each triplet.
+  claim @ticks * @value * 3.power(@nesting) == whole_ticks * 2.power(@nesting)
+
+// Cuts a bar into the fewest whole, half and quarter notes, which is where division starts.
+pub fn of_bar(start: Size, meter: Meter) -> List<Span> {
+  claim result.sum(span => span.ticks) == meter * beat_ticks
+  claim every i in 0..result.size {
+    result[i].start == start + result[..i].sum(span => span.ticks)
+  }
+
+  var spans = List<Span>(), beat = 0
+  while beat < meter {
+    beats = match meter - beat {
+      1 => 1
+      2 | 3 => 2
+      else => 4
+    }
+
+    spans.push(Span {
+      start: start + beat * beat_ticks,
+      ticks: beats * beat_ticks,
+      value: 4 / beats,
+    })
+
+    beat += beats
+  }
+
+  spans
+}
+
+pub fn Span.end(self) -> Size { @start + @ticks }
+
+pub fn Span.can_divide(self, parts: Parts) -> Bool {
+  @ticks % parts == 0 and @ticks / parts >= shortest_ticks
+}
+
+// Returns one of its equal parts. Three parts make a triplet.
+pub fn Span.part(self, index: Size, parts: Parts) -> Span {
+  require index < parts and @can_divide(parts)
+
+  ticks = @ticks / parts
+  triplets = if parts == 3 { 1 } else { 0 }
+  Span {
+    start: @start + index * ticks,
+    ticks,
+    value: 2 * @value,
+    nesting: @nesting + triplets,
+    opens: if index == 0 { @opens + triplets } else { 0 },
+    closes: if index == parts - 1 { @closes + triplets } else { 0 },
+  }
+}
+
+// Whether it starts between two beats and runs past the next, so that a reader can't see that beat.
+pub fn Span.hides_beat(self) -> Bool {
+  offset = @start % beat_ticks
+  offset > 0 and offset + @ticks > beat_ticks
+}

@@ -1,0 +1,29 @@
+test "a bar starts as the fewest plain notes" {
+  expect of_bar(0, 4).map(span => span.value) == [1]
+  expect of_bar(0, 3).map(span => span.value) == [2, 4]
+  expect of_bar(0, 7).map(span => span.value) == [1, 2, 4]
+}
+
+test "a triplet's bracket opens on its first note and closes on its last" {
+  beat = of_bar(0, 1)[0]
+  first = beat.part(0, 3)
+  notes = [first.part(0, 2), first.part(1, 2), beat.part(1, 3), beat.part(2, 3).part(2, 3)]
+  expect notes.map(note => (note.value, note.opens, note.closes))
+    == [(16, 1, 0), (16, 0, 0), (8, 0, 0), (16, 0, 2)]
+}
+
+test "only the middle note of a quarter-note triplet hides a beat" {
+  half = of_bar(0, 2)[0]
+  expect not half.hides_beat()
+  expect [0, 1, 2].map(index => half.part(index, 3).hides_beat()) == [false, true, false]
+}
+
+test "nothing but the length of a 64th note stops a division" {
+  var pending = of_bar(0, 4)
+  while pending.pop() is some(span) {
+    for parts in 2..=3 {
+      expect span.can_divide(parts) == (span.ticks * 16 >= beat_ticks * parts)
+      if span.can_divide(parts) { pending.push(span.part(0, parts)) }
+    }
+  }
+}
