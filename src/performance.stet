@@ -1,0 +1,71 @@
+// A recording, with what the old module makes of it. The module's answers are checked here, so that
+// the rest of the program can rely on them.
+import ./old_module { OldModule, Tempo }
+import ./recording { Hit }
+import ./span { Meter, beat_ticks }
+
+// The old module's grid has four slots to a beat.
+const beat_slots = 4
+pub const slot_ticks = beat_ticks / beat_slots
+
+pub table Problem | message: Str {
+  no_hits         | "the recording has no hits"
+  bad_beats       | "the C module found beats that are out of order or don't cover the hits"
+  bad_slots       | "the C module lost, reordered or misplaced a hit"
+}
+
+pub type Performance {
+  pub readonly hits: List<Hit>,
+  pub readonly meter: Meter,
+  pub readonly bar_count: Size,
+  pub readonly slots: List<Int>,  // where the old module snapped each hit
+  beats: List<Int>,               // in microseconds, at least as far as the last bar line
+}
+  claim in_played_order(@hits)
+  claim @slots.size == @hits.size and @bar_count > 0
+  claim every slot in @slots { slot * slot_ticks < @bar_count * @bar_ticks() }
+
+pub spec fn in_played_order(hits: [Hit]) -> Bool {
+  every i in 1..hits.size { hits[i - 1].time <= hits[i].time }
+}
+
+pub fn Performance.new(take hits: List<Hit>, meter: Meter, tempo: Tempo?) -> Performance {
+  require every i in 1..hits.size { hits[i - 1].time <= hits[i].time }
+  claim if succeeds { result.hits == old hits and result.meter == meter }
+
+  if hits.is_empty() { fail Problem.no_hits }
+  times: List<Int> = hits.map(hit => hit.time)
+
+  // The last hit may snap forward to the next beat, and that may begin a whole bar.
+  beats = OldModule.find_beats(times, tempo, 1 + meter)
+  closing_beat = beats.size - 1 - meter
+  if not are_usable(beats, closing_beat, times) { fail Problem.bad_beats }
+
+  slots = OldModule.snap(times, beats)
+  if slots.size != hits.size
+      or not slots.is_sorted()
+      or not slots.all(slot => 0 <= slot <= closing_beat * beat_slots) {
+    fail Problem.bad_slots
+  }
+
+  bar_count = slots[slots.size - 1] / (meter * beat_slots) + 1
+  Performance { hits, meter, bar_count, slots, beats }
+}
+
+// The beats have to rise from the first hit, and the closing one has to follow the last hit.
+fn are_usable(beats: [Int], closing_beat: Int, times: [Int]) -> Bool {
+  closing_beat > 0
+    and beats[0] == times[0]
+    and beats[closing_beat] > times[times.size - 1]
+    and every i in 1..beats.size { beats[i - 1] < beats[i] }
+}
+
+pub fn Performance.bar_ticks(self) -> Size { @meter * beat_ticks }
+
+// Returns when a tick falls, in microseconds. Each beat's ticks are evenly spaced.
+pub fn Performance.time_at(self, tick: Size) -> Int {
+  beat = tick / beat_ticks
+  offset = tick % beat_ticks
+  if offset == 0 { return @beats[beat] }
+  @beats[beat] + (@beats[beat + 1] - @beats[beat]) * offset / beat_ticks
+}

@@ -1,0 +1,40 @@
+import ./helpers { on_steady_beats, taps }
+
+test "an early last hit on beat one gets a bar of its own" {
+  expect on_steady_beats(taps([0, 2324])).bar_count == 1
+  expect on_steady_beats(taps([0, 2325])).bar_count == 2
+}
+
+test "ticks follow the beats as the tempo changes" {
+  OldModule.find_beats.answer_next([0, 600_000, 1_000_000])
+  heard = Performance(taps([0]), 1, none)
+  expect [0, 144, 432, 648, 864].map(tick => heard.time_at(tick))
+    == [0, 200_000, 600_000, 800_000, 1_000_000]
+}
+
+test "an empty recording never reaches the C module" {
+  expect Performance([], 4, none) fails :no_hits
+  expect OldModule.find_beats never called
+}
+
+test "beats that are missing, repeated, late or too few are refused" {
+  wrong: List<List<Int>> = [[], [0, 9000, 9000], [1, 9000, 18_000], [0, 5000, 9000]]
+  OldModule.find_beats.answer_next(wrong[each(0..4)])
+  expect Performance(taps([0, 5]), 1, none) fails :bad_beats
+}
+
+test "slots that are missing, out of order or off the grid are refused" {
+  wrong: List<List<Int>> = [[0], [0, 0, 0], [1, 0], [-1, 0], [0, 5]]
+  OldModule.snap.answer_next(wrong[each(0..5)])
+  expect Performance(taps([0, 5]), 1, none) fails :bad_slots
+}
+
+test "the C module's real answers pass, whatever is played" (
+  times: List<u16>,
+  meter: Meter,
+  tempo: Tempo?,
+) {
+  hits = taps([0] + times.map(time => Int(time)).sorted())
+  heard = Performance(hits, meter, tempo)
+  expect heard.time_at(heard.bar_count * heard.bar_ticks()) > hits[hits.size - 1].time
+}
