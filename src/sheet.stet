@@ -1,0 +1,103 @@
+// Prints notations as text, with a column for each note and a row for each pad.
+import unicode
+import ./notation { Bar, Notation, Note }
+import ./performance { Performance }
+import ./score { Weight }
+import ./span { Meter, beat_ticks }
+
+pub data Version { name: Text, method: Text, written: Notation }
+
+// Returns each version in turn, and then a table of their scores.
+pub fn text(heard: Performance, versions: [Version], weight: Weight) -> Text {
+  var out = "{summary(heard)}\n\n"
+  for version in versions {
+    out.add("== {version.name}: {version.method} ==\n\n")
+    for index, bar in version.written.bars {
+      combined = score.of_notes(heard, bar.notes).combined(weight)
+      out.add("bar {index + 1}, score {milliseconds(combined)}\n{staff(heard, bar)}\n")
+    }
+  }
+
+  out + score_table(heard, versions, weight)
+}
+
+fn summary(heard: Performance) -> Text {
+  minutes = F64(heard.time_at(heard.bar_count * heard.bar_ticks())) / 60_000_000.0
+  tempo = F64(heard.bar_count * heard.meter) / minutes
+  hits = heard.hits.size.with_noun("hit", "hits")
+  bars = heard.bar_count.with_noun("bar", "bars")
+  "{hits} in {bars} of {heard.meter}/4, at about {tempo.to_fixed(0)} beats a minute"
+}
+
+fn staff(heard: Performance, bar: Bar) -> Text {
+  var rows: List<List<Text>> = [
+    row("beat", bar, index => beat_number(bar.notes[index], heard.meter)),
+    ["length"] + bar.notes.map(length),
+  ]
+  for (pad, counts) in hit_counts(heard, bar) {
+    rows.push(row(pad, bar, index => note_head(counts[index])))
+  }
+
+  unicode.format_table(rows, [])
+}
+
+// Each cell is indented past any brackets, to line up with its note's number.
+fn row(label: Str, bar: Bar, cell: fn(Int) -> Text) -> List<Text> {
+  var cells: List<Text> = [label]
+  for index, note in bar.notes { cells.push(" ".repeat(opening(note).size) + cell(index)) }
+  cells
+}
+
+// Returns each pad that's played in the bar, by name, with how often each note hits it.
+fn hit_counts(heard: Performance, bar: Bar) -> List<(Text, List<Int>)> {
+  var by_pad = Map<Text, List<Int>>()
+  for index, note in bar.notes {
+    for hit in heard.hits[note.first..note.end] {
+      by_pad.get_or_insert_by(hit.pad, () => List.filled(bar.notes.size, 0))[index] += 1
+    }
+  }
+
+  by_pad.map((pad, counts) => (pad, counts)).sorted()
+}
+
+fn beat_number(note: Note, meter: Meter) -> Text {
+  if note.span.start % beat_ticks != 0 { return "" }
+  "{note.span.start / beat_ticks % meter + 1}"
+}
+
+fn opening(note: Note) -> Text { "3[".repeat(note.span.opens) }
+
+fn length(note: Note) -> Text {
+  rest_mark = if note.first == note.end { "r" } else { "" }
+  "{opening(note)}{note.span.value}{rest_mark}{"]".repeat(note.span.closes)}"
+}
+
+fn note_head(hit_count: Int) -> Text {
+  match hit_count {
+    0 => "."
+    1 => "x"
+    else => "x{hit_count}"
+  }
+}
+
+fn score_table(heard: Performance, versions: [Version], weight: Weight) -> Text {
+  var rows: List<List<Text>> = [["", "error", "clutter", "triplets", "score"]]
+  for version in versions {
+    total = score.of(heard, version.written)
+    rows.push([
+      version.name,
+      milliseconds(total.error),
+      "{total.clutter}",
+      "{total.triplets}",
+      milliseconds(total.combined(weight)),
+    ])
+  }
+
+  "== score: error in ms + {weight} * clutter, and lower is better ==\n\n"
+    + unicode.format_table(rows, [:left, :right, :right, :right, :right])
+}
+
+fn milliseconds(micros: Int) -> Text {
+  tenths = (micros + 50) / 100
+  "{tenths / 10}.{tenths % 10}"
+}
