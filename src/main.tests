@@ -1,0 +1,58 @@
+import server/scenarios { CommandResult, run_command }
+
+const triplet = "0 snare\n0.2 snare\n0.4 snare\n0.6 snare\n0.6 kick\n"
+
+fn with_tool(scene: fn()) {
+  scenarios.run(main, autostart: false, files: [("triplet.txt", triplet)], scene)
+}
+
+const triplet_sheet = """
+  5 hits in 1 bar of 2/4, at about 100 beats a minute
+
+  == old: snapped to quarters of a beat ==
+
+  bar 1, score 175.0
+  beat    1                2
+  length  16  16  16r  16  4
+  kick    .   .   .    .   x
+  snare   x   x   .    x   x
+
+  == score: error in ms + 15 * clutter, and lower is better ==
+
+       error  clutter  triplets  score
+  old  100.0        5         0  175.0
+
+  """
+
+test "a recording is read from a file or from standard input" with scenarios {
+  with_tool(() => {
+    expect run_command("--meter 2 triplet.txt") == CommandResult { stdout: triplet_sheet }
+    expect run_command("--meter 2", input: triplet).stdout == triplet_sheet
+    expect run_command("--meter 2 -", input: "\u{feff}{triplet}").stdout == triplet_sheet
+  })
+}
+
+test "a given tempo replaces the guess" with scenarios {
+  with_tool(() => {
+    expect run_command("--bpm 150 triplet.txt").stdout.lines()[0]
+      == "5 hits in 1 bar of 4/4, at about 150 beats a minute"
+  })
+}
+
+fn refusal(exit_code: Int, message: Str) -> CommandResult {
+  CommandResult { exit_code, stderr: "drumscribe: {message}\n" }
+}
+
+test "bad input is reported, and nothing is printed" with scenarios {
+  with_tool(() => {
+    scenarios.write_file("take.mid", [0xff, 0x2f])
+    expect run_command("take.mid") == refusal(1, "the recording isn't UTF-8 text")
+    expect run_command("", input: "# silence\n") == refusal(1, "the recording has no hits")
+    expect run_command("", input: "0 kick\nsnare 1\n")
+      == refusal(1, "line 2: the time isn't a usable number of seconds")
+    expect run_command("lost.txt") == refusal(2, "\"lost.txt\": no such file or folder")
+    for option in ["--meter 0", "--meter 33", "--bpm 19", "--bpm 401", "--clutter -1"] {
+      expect run_command("{option} triplet.txt").exit_code == 2
+    }
+  })
+}
