@@ -7,6 +7,7 @@ import ./old_module { Tempo }
 import ./performance { Performance }
 import ./recording
 import ./score { Weight }
+import ./search
 import ./sheet { Version }
 import ./span { Meter }
 
@@ -16,7 +17,7 @@ data Options {
   file: cli.FileOrDash?,
   meter: Meter = 4,     // the beats in a bar
   tempo: Tempo?,        // roughly the starting tempo, if the guess is wrong
-  weight: Weight = 15,  // how much timing error is as bad as a point of clutter
+  weight: Weight = 10,  // how much timing error is as bad as a point of clutter
 }
 
 Options is cli.Cli {
@@ -39,6 +40,11 @@ fn run(options: Options) {
       name: "old",
       method: "snapped to quarters of a beat",
       written: fixed_grid.write(heard),
+    },
+    Version {
+      name: "new",
+      method: "divided into twos and threes",
+      written: search.write(heard, options.weight),
     },
   ]
 

@@ -11,16 +11,25 @@ const triplet_sheet = """
 
   == old: snapped to quarters of a beat ==
 
-  bar 1, score 175.0
+  bar 1, score 200.0
   beat    1                2
   length  16  16  16r  16  4
   kick    .   .   .    .   x
   snare   x   x   .    x   x
 
-  == score: error in ms + 15 * clutter, and lower is better ==
+  == new: divided into twos and threes ==
+
+  bar 1, score 90.0
+  beat      1         2
+  length  3[8  8  8]  4
+  kick      .  .  .   x
+  snare     x  x  x   x
+
+  == score: error in ms + 10 * clutter, and lower is better ==
 
        error  clutter  triplets  score
-  old  100.0        5         0  175.0
+  old  100.0       10         0  200.0
+  new    0.0        9         1   90.0
 
   """
 

@@ -2,7 +2,7 @@
 import ./notation { Notation, Note }
 import ./performance { Performance }
 import ./recording { Hit }
-import ./span { Span }
+import ./span { Span, beat_ticks }
 
 // How many milliseconds of timing error are as bad as one point of clutter.
 pub type Weight = Int where 0 <= it <= 10_000
@@ -39,18 +39,20 @@ pub fn of_note(heard: Performance, note: Note) -> Score {
   written_time = heard.time_at(note.span.start)
   Score {
     error: hits.sum(hit => (hit.time - written_time).abs()),
-    clutter: clutter_of(note.span) + 2 * stacked_count(hits),
+    clutter: clutter_of(note.span) + 3 * stacked_count(hits),
     triplets: note.span.opens,
   }
 }
 
-// A point for the note or rest itself, and one for each thing that makes it harder to read.
+// Two points for the note or rest itself, and one for each thing that makes it harder to read.
 fn clutter_of(span: Span) -> Int {
-  var points = 1 + span.opens
-  if span.value >= 32 { points += 1 }
-  if span.value >= 64 { points += 1 }
+  var points = 2 + span.opens
+  if span.ticks <= beat_ticks / 8 { points += 1 }   // a 32nd note
+  if span.ticks <= beat_ticks / 12 { points += 1 }  // a 32nd note in a triplet
   if span.nesting > 1 { points += 1 }
-  if span.hides_beat() { points += 1 }
+
+  // Without this, one bracket over a whole bar of shuffle would beat a bracket on each beat.
+  if span.is_in_long_triplet { points += 1 }
   points
 }
 

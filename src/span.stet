@@ -15,10 +15,11 @@ pub type Parts = Int where 2 <= it <= 3
 pub type Span {
   pub readonly start: Size,  // in ticks from the first beat
   pub readonly ticks: Size,
-  pub readonly value: Size,        // 4 for a quarter note, 8 for an eighth, and so on
+  pub readonly value: Size,  // 4 for a quarter note, 8 for an eighth, and so on
   pub readonly nesting: Size = 0,  // how many triplets it's inside
-  pub readonly opens: Size = 0,    // how many of those begin with it
-  pub readonly closes: Size = 0,   // and how many end with it
+  pub readonly opens: Size = 0,  // how many of those begin with it
+  pub readonly closes: Size = 0,  // and how many end with it
+  pub readonly is_in_long_triplet: Bool = false,  // whether any of them is longer than a beat
 }
   // It lasts as long as it's written: 1/value of a whole note, times 2/3 for each triplet.
   claim @ticks * @value * 3.power(@nesting) == whole_ticks * 2.power(@nesting)
@@ -69,11 +70,6 @@ pub fn Span.part(self, index: Size, parts: Parts) -> Span {
     nesting: @nesting + triplets,
     opens: if index == 0 { @opens + triplets } else { 0 },
     closes: if index == parts - 1 { @closes + triplets } else { 0 },
+    is_in_long_triplet: @is_in_long_triplet or (parts == 3 and @ticks > beat_ticks),
   }
-}
-
-// Whether it starts between two beats and runs past the next, so that a reader can't see that beat.
-pub fn Span.hides_beat(self) -> Bool {
-  offset = @start % beat_ticks
-  offset > 0 and offset + @ticks > beat_ticks
 }

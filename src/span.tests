@@ -12,10 +12,12 @@ test "a triplet's bracket opens on its first note and closes on its last" {
     == [(16, 1, 0), (16, 0, 0), (8, 0, 0), (16, 0, 2)]
 }
 
-test "only the middle note of a quarter-note triplet hides a beat" {
+test "a triplet across beats marks every note inside it" {
   half = of_bar(0, 2)[0]
-  expect not half.hides_beat()
-  expect [0, 1, 2].map(index => half.part(index, 3).hides_beat()) == [false, true, false]
+  index = each(0..3)
+  expect half.part(index, 3).is_in_long_triplet
+    and half.part(index, 3).part(1, 2).is_in_long_triplet
+  expect not half.part(0, 2).part(index, 3).is_in_long_triplet
 }
 
 test "nothing but the length of a 64th note stops a division" {
