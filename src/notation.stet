@@ -16,6 +16,8 @@ pub type Notation {
   claim @bars.flat_map(bar => hits_in(bar.notes)) == range_list(0, @hit_count)
   claim every bar in @bars { ticks_in(bar.notes) == @bar_ticks }
 
+pub spec fn Notation.all_notes(self) -> [Note] { @bars.flat_map(bar => bar.notes) }
+
 pub spec fn hits_in(notes: [Note]) -> [Int] {
   notes.flat_map(note => range_list(note.first, note.end))
 }
@@ -43,18 +45,28 @@ pub type Draft {
     == range_list(0, @hit_count)
   claim every bar in listed(@finished) { ticks_in(bar.notes) == @bar_ticks }
 
+pub spec fn Draft.all_notes(self) -> [Note] {
+  listed(@finished).flat_map(bar => bar.notes) + @notes
+}
+
 pub fn Draft.new(bar_ticks: Size) -> Draft {
+  claim result.all_notes() == []
+
   Draft { bar_ticks, finished: Frozen.of(Finished.nothing) }
 }
 
 // Writes a note that holds the next `count` hits.
 pub fn Draft.add(edit self, span: Span, count: Size) {
+  claim @all_notes()
+    == (old self).all_notes() + [Note { span, first: old @hit_count, end: @hit_count }]
+
   @notes.push(Note { span, first: @hit_count, end: @hit_count + count })
   @hit_count += count
 }
 
 pub fn Draft.end_bar(edit self) {
   proved require ticks_in(@notes) == @bar_ticks
+  claim @all_notes() == (old self).all_notes()
 
   @finished = Frozen.of(Finished.after(@finished, Bar { notes: @notes }))
   @notes.clear()
@@ -62,6 +74,7 @@ pub fn Draft.end_bar(edit self) {
 
 pub fn Draft.finish(self) -> Notation {
   proved require @notes.is_empty()
+  claim result.all_notes() == @all_notes()
 
   var bars = List<Bar>(), rest = @finished
   while rest is :after(earlier, bar) {

@@ -62,8 +62,16 @@ fn are_usable(beats: [Int], closing_beat: Int, times: [Int]) -> Bool {
 
 pub fn Performance.bar_ticks(self) -> Size { @meter * beat_ticks }
 
-// Returns when a tick falls, in microseconds. Each beat's ticks are evenly spaced.
+// When a tick falls, in microseconds. Each beat's ticks are evenly spaced.
+pub spec fn Performance.exact_time_at(self, tick: Int) -> Int {
+  earlier = @beats.get(tick / beat_ticks) else 0
+  later = @beats.get(tick / beat_ticks + 1) else earlier
+  earlier + (later - earlier) * (tick % beat_ticks) / beat_ticks
+}
+
 pub fn Performance.time_at(self, tick: Size) -> Int {
+  claim result == @exact_time_at(tick)
+
   beat = tick / beat_ticks
   offset = tick % beat_ticks
   if offset == 0 { return @beats[beat] }

@@ -5,6 +5,7 @@
 pub const beat_ticks = 432
 const whole_ticks = 4 * beat_ticks
 const shortest_ticks = whole_ticks / 64
+pub const max_tick = 1 << 56  // the largest Size
 
 // The number of beats in a bar.
 pub type Meter = Int where 1 <= it <= 32
@@ -24,8 +25,14 @@ pub type Span {
   // It lasts as long as it's written: 1/value of a whole note, times 2/3 for each triplet.
   claim @ticks * @value * 3.power(@nesting) == whole_ticks * 2.power(@nesting)
 
+  // These show that dividing it can't overflow.
+  claim @start + @ticks <= max_tick and @ticks >= shortest_ticks and @ticks * @value <= whole_ticks
+  claim @opens <= @nesting and @closes <= @nesting and @nesting < @value
+
 // Cuts a bar into the fewest whole, half and quarter notes, which is where division starts.
 pub fn of_bar(start: Size, meter: Meter) -> List<Span> {
+  require start + meter * beat_ticks <= max_tick
+  claim terminates
   claim result.sum(span => span.ticks) == meter * beat_ticks
   claim every i in 0..result.size {
     result[i].start == start + result[..i].sum(span => span.ticks)
@@ -33,6 +40,8 @@ pub fn of_bar(start: Size, meter: Meter) -> List<Span> {
 
   var spans = List<Span>(), beat = 0
   while beat < meter {
+    invariant spans.size <= beat <= meter
+
     beats = match meter - beat {
       1 => 1
       2 | 3 => 2

@@ -1,0 +1,137 @@
+// The partly written notations that the search is still considering.
+import ./notation { Draft, Note, ticks_in }
+import ./performance { Performance }
+import ./plan { Rival, end_of_nearest }
+import ./score { Score, Weight, total_cost }
+import ./span { Span }
+
+pub data Candidate { draft: Draft, score: Score }
+
+// Continues each candidate by writing the whole span as one note or rest.
+pub fn with_note(
+  heard: Performance,
+  weight: Weight,
+  before: [Candidate],
+  span: Span,
+) -> List<Candidate> {
+  claim if all_scored(heard, weight, before) { all_scored(heard, weight, result) }
+  claim every rival: Rival {
+    if covers(before, weight, rival) {
+      covers(result, weight, rival.with_note(heard, weight, span))
+    }
+  }
+
+  claim every bar_start: Int {
+    if all_reach(heard, before, bar_start, span.start - bar_start) {
+      all_reach(heard, result, bar_start, span.start + span.ticks - bar_start)
+    }
+  }
+
+  before.map(candidate => candidate.with_note(heard, span))
+}
+
+fn Candidate.with_note(self, heard: Performance, span: Span) -> Candidate {
+  claim every weight: Weight {
+    result.as_rival(weight) == @as_rival(weight).with_note(heard, weight, span)
+  }
+
+  claim every weight: Weight {
+    if @is_scored(heard, weight) { result.is_scored(heard, weight) }
+  }
+
+  first = @draft.hit_count
+  count = count_nearest(heard, first, span)
+  var draft = @draft
+  draft.add(span, count)
+  Candidate {
+    draft,
+    score: @score.plus(score.of_note(heard, Note { span, first, end: first + count })),
+  }
+}
+
+// Counts the hits from `first` on that are nearer to the span's start than to the next note's.
+fn count_nearest(heard: Performance, first: Size, span: Span) -> Size {
+  claim first + result == end_of_nearest(heard, first, span)
+
+  waiting = heard.hits[first..]
+  is_last_note = span.end() == heard.bar_count * heard.bar_ticks()
+  if is_last_note { return waiting.size }
+
+  twice_middle = heard.time_at(span.start) + heard.time_at(span.end())
+  waiting.find_where(hit => 2 * hit.time >= twice_middle) else waiting.size
+}
+
+pub fn offer_all(edit best: List<Candidate>, take offers: List<Candidate>, weight: Weight) {
+  claim every kept in best { (old best).has(kept) or (old offers).has(kept) }
+  claim every rival: Rival {
+    if covers(old best, weight, rival) or covers(old offers, weight, rival) {
+      covers(best, weight, rival)
+    }
+  }
+
+  for at, candidate in take offers {
+    invariant every kept in best { (old best).has(kept) or (old offers).has(kept) }
+    invariant every rival: Rival {
+      if covers(old best, weight, rival) or covers((old offers)[..at], weight, rival) {
+        covers(best, weight, rival)
+      }
+    }
+
+    offer(edit best, candidate, weight)
+  }
+}
+
+// Keeps the candidate, unless one that has placed the same hits is at least as good.
+fn offer(edit best: List<Candidate>, take candidate: Candidate, weight: Weight) {
+  claim every kept in best { (old best).has(kept) or kept == old candidate }
+  claim every rival: Rival {
+    if covers(old best, weight, rival) or (old candidate).as_rival(weight).matches(rival) {
+      covers(best, weight, rival)
+    }
+  }
+
+  match best.find_where(kept => kept.draft.hit_count == candidate.draft.hit_count) {
+    some(at) => if rank(candidate.score, weight) < rank(best[at].score, weight) {
+      best[at] = candidate
+    }
+    none => best.push(candidate)
+  }
+}
+
+// A tie goes to fewer triplets, so a triplet is only kept if it improves the combined score.
+fn rank(score: Score, weight: Weight) -> (Int, Int) { (score.combined(weight), score.triplets) }
+
+// Each candidate has written just `ticks` of its bar, and if that's the very end, has placed every
+// hit.
+pub spec fn all_reach(
+  heard: Performance,
+  candidates: [Candidate],
+  bar_start: Int,
+  ticks: Int,
+) -> Bool {
+  is_end = bar_start + ticks == heard.bar_count * heard.bar_ticks()
+  every candidate in candidates {
+    draft = candidate.draft
+    draft.bar_ticks == heard.bar_ticks()
+      and ticks_in(draft.notes) == ticks
+      and (not is_end or draft.hit_count == heard.hits.size)
+  }
+}
+
+spec fn Candidate.as_rival(self, weight: Weight) -> Rival {
+  Rival { hit_count: @draft.hit_count, cost: @score.cost(weight) }
+}
+
+// Some candidate has placed the same hits as the rival, at no greater cost.
+pub spec fn covers(candidates: [Candidate], weight: Weight, rival: Rival) -> Bool {
+  any candidate in candidates { candidate.as_rival(weight).matches(rival) }
+}
+
+spec fn Candidate.is_scored(self, heard: Performance, weight: Weight) -> Bool {
+  @score.cost(weight) == total_cost(heard, weight, @draft.all_notes())
+}
+
+// Each candidate's running score is the score of what it has written.
+pub spec fn all_scored(heard: Performance, weight: Weight, candidates: [Candidate]) -> Bool {
+  every candidate in candidates { candidate.is_scored(heard, weight) }
+}

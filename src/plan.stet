@@ -1,0 +1,82 @@
+// Every notation that the search could have chosen, and what each would cost. Only claims use this.
+import ./performance { Performance }
+import ./score { Cost, Weight, note_cost }
+import ./span { Span }
+
+// Which spans to divide, and into how many parts. Any other span is one note or rest.
+pub type Plan = Map<Span, span.Parts>
+
+// How many hits a plan has placed so far, and at what cost.
+pub spec data Rival { hit_count: Int, cost: Cost }
+
+spec fn is_no_worse(cost: Cost, other: Cost) -> Bool {
+  cost.combined < other.combined
+    or (cost.combined == other.combined and cost.triplets <= other.triplets)
+}
+
+pub spec fn Rival.matches(self, other: Rival) -> Bool {
+  @hit_count == other.hit_count and is_no_worse(@cost, other.cost)
+}
+
+// A note holds the hits up to the first that's as near to the next note. The last note holds the
+// rest.
+pub spec fn end_of_nearest(heard: Performance, first: Int, span: Span) -> Int {
+  opaque
+  end = span.start + span.ticks
+  if end == heard.bar_count * heard.bar_ticks() or not (0 <= first <= heard.hits.size) {
+    return heard.hits.size
+  }
+
+  next = heard.hits[first..].find_where(
+    hit => hit.time - heard.exact_time_at(span.start) >= heard.exact_time_at(end) - hit.time
+  )
+  if next is some(count) { first + count } else { heard.hits.size }
+}
+
+pub spec fn Rival.with_note(self, heard: Performance, weight: Weight, span: Span) -> Rival {
+  end = end_of_nearest(heard, @hit_count, span)
+  combined = @cost.combined + note_cost(heard, weight, span, @hit_count, end)
+  Rival { hit_count: end, cost: Cost { combined, triplets: @cost.triplets + span.opens } }
+}
+
+pub spec fn follow(
+  heard: Performance,
+  weight: Weight,
+  plan: Plan,
+  rival: Rival,
+  span: Span,
+) -> Rival {
+  decreases span.ticks
+
+  if plan.get(span) == 2 and span.can_divide(2) {
+    first = follow(heard, weight, plan, rival, span.part(0, 2))
+    follow(heard, weight, plan, first, span.part(1, 2))
+  } else if plan.get(span) == 3 and span.can_divide(3) {
+    first = follow(heard, weight, plan, rival, span.part(0, 3))
+    second = follow(heard, weight, plan, first, span.part(1, 3))
+    follow(heard, weight, plan, second, span.part(2, 3))
+  } else {
+    rival.with_note(heard, weight, span)
+  }
+}
+
+pub spec fn follow_all(
+  heard: Performance,
+  weight: Weight,
+  plan: Plan,
+  rival: Rival,
+  spans: [Span],
+) -> Rival {
+  last = spans.last() else return rival
+  follow(heard, weight, plan, follow_all(heard, weight, plan, rival, spans[..spans.size - 1]), last)
+}
+
+// Follows the plan through the first `count` bars.
+pub spec fn follow_bars(heard: Performance, weight: Weight, plan: Plan, count: Int) -> Rival {
+  if count <= 0 or count * heard.bar_ticks() > span.max_tick {
+    return Rival { hit_count: 0, cost: Cost { combined: 0, triplets: 0 } }
+  }
+
+  groups = span.of_bar((count - 1) * heard.bar_ticks(), heard.meter)
+  follow_all(heard, weight, plan, follow_bars(heard, weight, plan, count - 1), groups)
+}
