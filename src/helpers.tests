@@ -34,6 +34,10 @@ pub type Gap = Int where 0 <= it <= 40
 // two.
 pub data Stroke { gap: Gap, pad: Pad }
 
+pub type Strokes = List<Stroke> where it.size <= 24
+pub type SmallWeight = Int where 0 <= it <= 100
+pub type SmallMeter = Int where 1 <= it <= 7
+
 pub fn played(strokes: [Stroke]) -> List<Hit> {
   var hits = taps([0]), time = 0
   for stroke in strokes {

@@ -1,5 +1,5 @@
 import ./fixed_grid
-import ./helpers { Stroke, on_steady_beats, played, rhythm, taps }
+import ./helpers { SmallMeter, SmallWeight, Strokes, on_steady_beats, played, rhythm, taps }
 
 // A beat is 600 ms.
 fn searched(times: [Int], meter: span.Meter = 4, weight: Weight = 10) -> Text {
@@ -42,10 +42,6 @@ test "a triplet that only ties isn't written" {
   expect searched([0, 380], 1, 19) == "[8 8r 8]"
   expect searched([0, 380], 1, 20) == "8 8"
 }
-
-type Strokes = List<Stroke> where it.size <= 24
-type SmallWeight = Int where 0 <= it <= 100
-type SmallMeter = Int where 1 <= it <= 7
 
 test "the new version never scores worse, and with a triplet it scores better" (
   strokes: Strokes,
