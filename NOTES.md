@@ -12,3 +12,16 @@
 3. The written lengths in each bar add up to exactly one bar.
 4. I only see a triplet where it improves the combined score. A tie goes to fewer triplets.
 5. Both versions use the same beats and the same measure, and the new one never scores worse.
+
+## Other rules
+- Lines may come in any order. Times may start anywhere, and are rounded to a microsecond.
+- A repeated line is a second hit. Pads' names are compared exactly, so `Snare` isn't `snare`.
+- A recording with no hits, or with a bad line, is refused, and no notation is printed.
+- A recording may last 24 hours at most, since silent bars are written too.
+- Division starts from the fewest whole, half and quarter notes that fill the bar, longest first. So
+  three beats are 2 + 1 and not a triplet, and a triplet never crosses those groups or a bar line.
+- There are no dots or ties, and no note is shorter than a 64th.
+- A hit goes to the note that starts nearest to it, even in the next bar. Halfway goes to the later.
+- Both versions have the same bars, which end with the one that the old module snaps the last hit into.
+- After more than eight beats of silence, the next hit is taken to be on a beat.
+- A bar shows only the pads that are played in it, sorted by name.
