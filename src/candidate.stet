@@ -69,16 +69,7 @@ pub fn offer_all(edit best: List<Candidate>, take offers: List<Candidate>, weigh
     }
   }
 
-  for at, candidate in take offers {
-    invariant every kept in best { (old best).has(kept) or (old offers).has(kept) }
-    invariant every rival: Rival {
-      if covers(old best, weight, rival) or covers((old offers)[..at], weight, rival) {
-        covers(best, weight, rival)
-      }
-    }
-
-    offer(edit best, candidate, weight)
-  }
+  for candidate in take offers { offer(edit best, candidate, weight) }
 }
 
 // Keeps the candidate, unless one that has placed the same hits is at least as good.

@@ -36,11 +36,7 @@ pub fn of_notes(heard: Performance, notes: [Note]) -> Score {
   claim every weight: Weight { result.cost(weight) == total_cost(heard, weight, notes) }
 
   var total = Score {}
-  for at, note in notes {
-    invariant every weight: Weight { total.cost(weight) == total_cost(heard, weight, notes[..at]) }
-
-    total = total.plus(of_note(heard, note))
-  }
+  for note in notes { total = total.plus(of_note(heard, note)) }
 
   total
 }
