@@ -59,7 +59,8 @@ These hold of every notation that the program makes, whatever the C module answe
 - In both, each note lasts as long as it's written, and each bar's notes add up to exactly one bar.
 - No other division of the bars scores better than the new version, and any with fewer triplets
   scores worse. That's among those that put each hit on its nearest note.
-- A notation's score is the measure above.
+- A notation's score is the measure above, given where its notes start and which brackets they're in.
+  That those match the printed page is only tested.
 
 ## What's only tested, or checked as it runs
 - Reading the recording and printing the page are tested. One test reads the printed page back,

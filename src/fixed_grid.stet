@@ -9,7 +9,17 @@ pub fn write(heard: Performance) -> Notation {
 
   var draft = Draft(heard.bar_ticks())
   for bar in 0..heard.bar_count {
-    for group in span.of_bar(bar * heard.bar_ticks(), heard.meter) {
+    // Each bar starts empty, with no earlier hit left over.
+    invariant draft.notes.is_empty()
+      and is_placed_before(draft, heard.slots, bar * heard.bar_ticks())
+
+    start = bar * heard.bar_ticks()
+    groups = span.of_bar(start, heard.meter)
+    for at, group in groups {
+      // The bar so far is as long as the groups that are done.
+      invariant ticks_in(draft.notes) == groups[..at].sum(done => done.ticks)
+        and is_placed_before(draft, heard.slots, start + ticks_in(draft.notes))
+
       write_span(edit draft, heard.slots, group)
     }
 
@@ -26,7 +36,7 @@ fn write_span(edit draft: Draft, slots: [Int], span: Span) {
   claim draft.bar_ticks == old draft.bar_ticks
   claim ticks_in(draft.notes) == ticks_in(old draft.notes) + span.ticks
   claim draft.hit_count <= slots.size
-  claim draft.hit_count == slots.size or slots[draft.hit_count] * slot_ticks >= span.end()
+  claim is_placed_before(draft, slots, span.end())
 
   waiting = slots[draft.hit_count..]
   count = waiting.find_where(slot => slot * slot_ticks >= span.end()) else waiting.size
@@ -36,4 +46,9 @@ fn write_span(edit draft: Draft, slots: [Int], span: Span) {
     write_span(edit draft, slots, span.part(0, 2))
     write_span(edit draft, slots, span.part(1, 2))
   }
+}
+
+// The next hit that's waiting, if there is one, isn't due before this tick.
+spec fn is_placed_before(draft: Draft, slots: [Int], tick: Int) -> Bool {
+  draft.hit_count >= slots.size or slots[draft.hit_count] * slot_ticks >= tick
 }

@@ -23,7 +23,7 @@ pub type Performance {
 }
   claim in_played_order(@hits)
   claim @slots.size == @hits.size and @bar_count > 0
-  claim every slot in @slots { slot * slot_ticks < @bar_count * @bar_ticks() }
+  claim every slot in @slots { 0 <= slot * slot_ticks < @bar_count * @bar_ticks() }
 
 pub spec fn in_played_order(hits: [Hit]) -> Bool {
   every i in 1..hits.size { hits[i - 1].time <= hits[i].time }

@@ -48,6 +48,8 @@ pub fn write(heard: Performance, weight: Weight) -> Notation {
       candidates = extend(heard, weight, candidates, group)
     }
 
+    // The groups fill the bar.
+    prove all_reach(heard, candidates, start, heard.bar_ticks())
     for edit candidate in candidates { candidate.draft.end_bar() }
   }
 
