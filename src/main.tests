@@ -48,6 +48,54 @@ test "a given tempo replaces the guess" with scenarios {
   })
 }
 
+// The new version's bar and the table of scores, for a second hit that's 20 ms before a triplet's
+// last note and 80 ms after an eighth.
+fn swung_page(clutter: Int) -> Text {
+  page = run_command("--meter 1 --bpm 100 --clutter {clutter}", input: "0 hat\n0.38 hat").stdout
+  page.split_text("\n\n").list()[4..].join("\n\n")
+}
+
+test "--clutter decides whether a triplet is worth writing, and prices the scores" with scenarios {
+  with_tool(() => {
+    expect swung_page(19) == """
+      bar 1, score 153.0
+      beat      1
+      length  3[8  8r  8]
+      hat       x  .   x
+
+      == score: error in ms + 19 * clutter, and lower is better ==
+
+           error  clutter  triplets  score
+      old   70.0        6         0  184.0
+      new   20.0        7         1  153.0
+
+      """
+
+    // The triplet would only tie.
+    expect swung_page(20) == """
+      bar 1, score 160.0
+      beat    1
+      length  8  8
+      hat     x  x
+
+      == score: error in ms + 20 * clutter, and lower is better ==
+
+           error  clutter  triplets  score
+      old   70.0        6         0  190.0
+      new   80.0        4         0  160.0
+
+      """
+  })
+}
+
+test "--clutter may be anything from 0 to 10,000" with scenarios {
+  with_tool(() => {
+    expect swung_page(0).starts_with("bar 1, score 5.0\n")  // a 32nd note at 375 ms
+    expect swung_page(10_000).starts_with("bar 1, score 40080.0\n")
+    expect run_command("--clutter 10001 triplet.txt").exit_code == 2
+  })
+}
+
 fn refusal(exit_code: Int, message: Str) -> CommandResult {
   CommandResult { exit_code, stderr: "drumscribe: {message}\n" }
 }
