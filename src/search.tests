@@ -1,5 +1,7 @@
 import ./fixed_grid
-import ./helpers { SmallMeter, SmallWeight, Strokes, on_steady_beats, played, rhythm, taps }
+import ./helpers {
+  Pulse, SmallMeter, SmallWeight, Strokes, on_beats, on_steady_beats, played, rhythm, taps,
+}
 
 // A beat is 600 ms.
 fn searched(times: [Int], meter: span.Meter = 4, weight: Weight = 10) -> Text {
@@ -45,10 +47,12 @@ test "a triplet that only ties isn't written" {
 
 test "the new version never scores worse, and with a triplet it scores better" (
   strokes: Strokes,
+  pulse: Pulse,
   meter: SmallMeter,
   weight: SmallWeight,
 ) {
-  heard = Performance(played(strokes), meter, none)
+  hits = played(strokes)
+  heard = on_beats(hits, pulse.beats(hits, meter), meter)
   snapped = score.of(heard, fixed_grid.write(heard))
   found = score.of(heard, write(heard, weight))
   expect found.combined(weight) <= snapped.combined(weight)

@@ -1,5 +1,7 @@
 import ./fixed_grid
-import ./helpers { Pad, SmallMeter, SmallWeight, Strokes, on_steady_beats, played, taps }
+import ./helpers {
+  Pulse, SmallMeter, SmallWeight, Strokes, flurry, on_beats, on_steady_beats, played, taps,
+}
 import ./recording { Hit }
 import ./search
 
@@ -26,64 +28,179 @@ test milliseconds {
   99_960 => "100.0"
 }
 
-// What a drummer would play from the printed page, at 600 ms to a beat.
-data Reading { strokes: List<(Text, F64)> = [], triplets: Int = 0 }
+// The rest of this file reads a page as README.md says to, with none of the program's code.
 
-fn sight_read(page: Str, meter: Meter) -> Reading {
-  var reading = Reading {}, now = 0.0
-  for index, bar in page.split_text("\n\n").filter(block => block.starts_with("bar ")) {
-    rows = bar.lines().map(line => line.words().list())
-    var starts = List<F64>(), nesting = 0
-    for cell in rows[2][1..] {
-      value = cell.replace("3[", "").replace("]", "").replace("r", "").to_float()
-        else panic("{cell} isn't a length")
-      starts.push(now)
-      reading.triplets += cell.count("[")
-      nesting += cell.count("[")
-      now += 2400.0 / value * (2.0 / 3.0).powi(nesting)
-      nesting -= cell.count("]")
-    }
+// The reader counts in finer steps than the program does, so that it would notice a stray length.
+const beat_steps = 6 * 6 * 6 * 6 * 6 * 6
 
-    expect nesting == 0 and (now - F64(600 * meter * (index + 1))).abs() < 1e-6
-    for cells in rows[3..] {
-      for column, head in cells[1..] {
-        count = match head {
-          "." => 0
-          "x" => 1
-          else => head[1..].to_int() else panic("{head} isn't a note")
-        }
+// A note or a rest, as the row of lengths gives it.
+data Column {
+  start: Int,  // in steps from the bar line
+  steps: Int,
+  is_rest: Bool,
+  opens: Int,
+  depth: Int,
+  is_in_long_triplet: Bool = false,
+}
 
-        reading.strokes.grow_by(count, (cells[0], starts[column]))
+fn steps_of(value: Int, depth: Int) -> Int { 4 * beat_steps * 2.pow(depth) / 3.pow(depth) / value }
+
+const note_values = [1, 2, 4, 8, 16, 32, 64]
+
+fn read_lengths(cells: [Str], meter: Meter) -> List<Column> {
+  var columns = List<Column>(), now = 0
+  var brackets = List<Int>()  // the first column of each one that's open
+  for cell in cells {
+    value = cell.replace("3[", "").trim_chars("]").trim_suffix("r").to_int()
+      else panic("{cell} isn't a length")
+    opens = cell.count("3[")
+    brackets.grow_by(opens, columns.size)
+    steps = steps_of(value, brackets.size)
+    expect note_values.has(value) and steps >= steps_of(64, 0)
+    columns.push(Column { start: now, steps, is_rest: cell.has('r'), opens, depth: brackets.size })
+    now += steps
+
+    for _ in 0..cell.count("]") {
+      first = brackets.pop() else panic("{cell} closes a bracket that isn't open")
+      bracket_steps = now - columns[first].start
+      expect note_values.any(plain => steps_of(plain, brackets.size) == bracket_steps)
+      if bracket_steps > beat_steps {
+        for edit column in columns[first..] { column.is_in_long_triplet = true }
       }
     }
   }
 
-  reading
+  expect brackets.is_empty() and now == meter * beat_steps
+  columns
 }
 
-test "the printed page has full bars and every hit, and earns its score" (
+fn Column.clutter(self) -> Int {
+  hardships = [
+    @steps <= steps_of(32, 0),
+    @steps <= steps_of(32, 1),
+    @depth >= 2,
+    @is_in_long_triplet,
+  ]
+  2 + @opens + hardships.count(applies => applies)
+}
+
+// Returns what a row has right above or below each note's number. It may have nothing else.
+fn lined_up(line: Str, lengths: Str) -> List<Text> {
+  var cells = List<Text>()
+  numbers = lengths.replace("3[", "  ")
+  for at in 1..numbers.size {
+    if numbers[at - 1] == ' ' and numbers[at] != ' ' {
+      cells.push(if at < line.size { line[at..].cut(' ').0 } else { "" })
+    }
+  }
+
+  expect cells.filter(cell => cell != "").join(" ") == line.words().list()[1..].join(" ")
+  cells
+}
+
+fn stroke_count(head: Str) -> Int {
+  match head {
+    "." => 0
+    "x" => 1
+    else => head.strip_prefix("x")?.to_int() else panic("{head} isn't a note")
+  }
+}
+
+data Tally { error: Int = 0, clutter: Int = 0, triplets: Int = 0 }
+
+fn shown(micros: Int) -> Text { ((F64(micros) / 100.0).round() / 10.0).to_fixed(1) }
+
+// Follows one version with the recording, and pairs each pad's marks with its hits in order.
+data Listener { unheard: List<Hit>, beats: List<Int>, meter: Meter, weight: Weight }
+
+// Written times are rounded down to a microsecond.
+fn Listener.time_at(self, step: Int) -> Int {
+  beat = step / beat_steps
+  @beats[beat] + (@beats[beat + 1] - @beats[beat]) * (step % beat_steps) / beat_steps
+}
+
+fn Listener.read_bar(edit self, index: Int, bar: Str) -> Tally {
+  lines = bar.lines()
+  [heading, beat_row, lengths, ..] = lines else panic("{bar} isn't a bar")
+  expect beat_row.starts_with("beat ") and lengths.starts_with("length ")
+  columns = read_lengths(lengths.words().list()[1..], @meter)
+  expect lined_up(beat_row, lengths) == columns.map(column => {
+    if column.start % beat_steps == 0 { "{column.start / beat_steps + 1}" } else { "" }
+  })
+
+  var tally = Tally {
+    clutter: columns.sum(column => column.clutter()),
+    triplets: lengths.count("3["),
+  }
+
+  var is_silent = List.filled(columns.size, true), last_pad = ""
+  for line in lines[3..] {
+    pad = line.cut(' ').0
+    counts = lined_up(line, lengths).map(head => stroke_count(head))
+    expect last_pad < pad and counts.sum() > 0
+    last_pad = pad
+
+    for at, count in counts {
+      written_time = @time_at(index * @meter * beat_steps + columns[at].start)
+      for stroke in 0..count {
+        next = @unheard.find_where(hit => hit.pad == pad) else panic("{pad} has an extra mark")
+        tally.error += (@unheard.remove(next).time - written_time).abs()
+        if stroke > 0 { tally.clutter += 3 }
+        is_silent[at] = false
+      }
+    }
+  }
+
+  expect columns.map(column => column.is_rest) == is_silent
+  expect heading == "bar {index + 1}, score {shown(tally.error + 1000 * @weight * tally.clutter)}"
+  tally
+}
+
+// Prints both versions, and checks all that the page says against what was played.
+fn proofread(hits: [Hit], pulse: Pulse, meter: Meter, weight: Weight) {
+  beats = pulse.beats(hits, meter)
+  heard = on_beats(hits, beats, meter)
+  versions = [
+    Version { name: "old", method: "any", written: fixed_grid.write(heard) },
+    Version { name: "new", method: "any", written: search.write(heard, weight) },
+  ]
+  page = text(heard, versions, weight)
+  [title, snapped, searched, scores] =
+    page.split_text("\n== ").list() else panic("expected two versions and their scores")
+
+  var combined = List<Int>()
+  for at, section in [snapped, searched] {
+    name = versions[at].name
+    expect section.starts_with("{name}: ")
+    blocks = section.split_text("\n\n").list()
+    bars = blocks[1..]
+    expect title.starts_with("{hits.size.with_noun("hit", "hits")} in {bars.size} bar")
+
+    var listener = Listener { unheard: hits, beats, meter, weight }, tallies = List<Tally>()
+    for index, bar in bars { tallies.push(listener.read_bar(index, bar)) }
+    expect listener.unheard.is_empty()
+
+    error = tallies.sum(tally => tally.error)
+    clutter = tallies.sum(tally => tally.clutter)
+    triplets = tallies.sum(tally => tally.triplets)
+    combined.push(error + 1000 * weight * clutter)
+    expect scores.lines()[3 + at].words().list().join(" ")
+      == "{name} {shown(error)} {clutter} {triplets} {shown(combined[at])}"
+    expect combined[at] < combined[0] or (combined[at] == combined[0] and triplets == 0)
+  }
+}
+
+test "the printed page has full bars and every hit, and earns its scores" (
   strokes: Strokes,
+  pulse: Pulse,
   meter: SmallMeter,
   weight: SmallWeight,
 ) {
-  hits = played(strokes)
-  heard = on_steady_beats(hits, meter)
-  for written in [fixed_grid.write(heard), search.write(heard, weight)] {
-    reading =
-      sight_read(text(heard, [Version { name: "any", method: "any", written }], weight), meter)
+  proofread(played(strokes), pulse, meter, weight)
+}
 
-    // Pairing each pad's marks with its hits in order has to give the error that's reported.
-    var error = 0.0
-    for pad in Pad.all {
-      marks = reading.strokes.filter(stroke => stroke.0 == pad.name)
-      on_pad = hits.filter(hit => hit.pad == pad.name)
-      expect marks.size == on_pad.size
-      for index, hit in on_pad { error += (1000.0 * marks[index].1 - F64(hit.time)).abs() }
-    }
-
-    // The program rounds each written time down to a microsecond.
-    reported = score.of(heard, written)
-    expect (error - F64(reported.error)).abs() < F64(hits.size)
-    expect reading.triplets == reported.triplets
-  }
+test "so does a long, busy page, with the most ornate notation and the plainest" {
+  pulse = each(Pulse.found, :uneven([410_003, 1_250_000, 777_777]))
+  (meter, weight) = each((4, 0), (7, 1), (3, 10), (32, 30), (1, 10_000))
+  proofread(flurry(meter, 300), pulse, meter, weight)
 }
