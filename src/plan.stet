@@ -1,7 +1,7 @@
 // Every notation that the search could have chosen, and what each would cost. Only claims use this.
 import ./performance { Performance }
 import ./score { Cost, Weight, note_cost }
-import ./span { Span }
+import ./span { Span, beat_ticks }
 
 // Which spans to divide, and into how many parts. Any other span is one note or rest.
 pub type Plan = Map<Span, span.Parts>
@@ -39,6 +39,10 @@ pub spec fn Rival.with_note(self, heard: Performance, weight: Weight, span: Span
   Rival { hit_count: end, cost: Cost { combined, triplets: @cost.triplets + span.opens } }
 }
 
+// No part may be shorter than a 64th note. This doesn't ask `can_divide`, so that a division which
+// the search lost would still count against it.
+spec fn is_long_enough(span: Span, parts: Int) -> Bool { 16 * span.ticks >= parts * beat_ticks }
+
 pub spec fn follow(
   heard: Performance,
   weight: Weight,
@@ -48,10 +52,10 @@ pub spec fn follow(
 ) -> Rival {
   decreases span.ticks
 
-  if plan.get(span) == 2 and span.can_divide(2) {
+  if plan.get(span) == 2 and is_long_enough(span, 2) {
     first = follow(heard, weight, plan, rival, span.part(0, 2))
     follow(heard, weight, plan, first, span.part(1, 2))
-  } else if plan.get(span) == 3 and span.can_divide(3) {
+  } else if plan.get(span) == 3 and is_long_enough(span, 3) {
     first = follow(heard, weight, plan, rival, span.part(0, 3))
     second = follow(heard, weight, plan, first, span.part(1, 3))
     follow(heard, weight, plan, second, span.part(2, 3))

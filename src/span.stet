@@ -24,6 +24,8 @@ pub type Span {
 }
   // It lasts as long as it's written: 1/value of a whole note, times 2/3 for each triplet.
   claim @ticks * @value * 3.power(@nesting) == whole_ticks * 2.power(@nesting)
+  claim @value is 1 | 2 | 4 | 8 | 16 | 32 | 64
+  claim @nesting <= 3 and 2.power(@nesting) <= @value
 
   // These show that dividing it can't overflow.
   claim @start + @ticks <= max_tick and @ticks >= shortest_ticks and @ticks * @value <= whole_ticks
@@ -38,9 +40,20 @@ pub fn of_bar(start: Size, meter: Meter) -> List<Span> {
     result[i].start == start + result[..i].sum(span => span.ticks)
   }
 
+  // Whole notes come first, and then at most one half note and one quarter note.
+  claim result.size == meter / 4 + meter % 4 / 2 + meter % 2
+  claim every i, span in result {
+    span.nesting == 0
+      and not span.is_in_long_triplet
+      and span.value
+        == if i < meter / 4 { 1 } else if i < meter / 4 + meter % 4 / 2 { 2 } else { 4 }
+  }
+
   var spans = List<Span>(), beat = 0
   while beat < meter {
     invariant spans.size <= beat <= meter
+    invariant spans.size == beat / 4 + beat % 4 / 2 + beat % 2
+    invariant beat % 4 == 0 or beat == meter or (beat % 4 == 2 and beat == meter - 1)
 
     beats = match meter - beat {
       1 => 1
@@ -63,12 +76,16 @@ pub fn of_bar(start: Size, meter: Meter) -> List<Span> {
 pub fn Span.end(self) -> Size { @start + @ticks }
 
 pub fn Span.can_divide(self, parts: Parts) -> Bool {
+  // Nothing stops a division but that its parts would be shorter than a 64th note.
+  claim result == (16 * @ticks >= parts * beat_ticks)
+
   @ticks % parts == 0 and @ticks / parts >= shortest_ticks
 }
 
 // Returns one of its equal parts. Three parts make a triplet.
 pub fn Span.part(self, index: Size, parts: Parts) -> Span {
   require index < parts and @can_divide(parts)
+  claim result.ticks * parts == @ticks and result.start == @start + index * result.ticks
 
   ticks = @ticks / parts
   triplets = if parts == 3 { 1 } else { 0 }
