@@ -2,6 +2,7 @@
 import ./notation { Draft, Note, ticks_in }
 import ./performance { Performance }
 import ./plan { Rival, end_of_nearest }
+import ./reader { Reader }
 import ./score { Score, Weight, total_cost }
 import ./span { Span }
 
@@ -25,6 +26,10 @@ pub fn with_note(
     if all_reach(heard, before, bar_start, span.start - bar_start) {
       all_reach(heard, result, bar_start, span.start + span.ticks - bar_start)
     }
+  }
+
+  claim every bar: Size, so_far: Reader? {
+    if all_read(before, bar, so_far) { all_read(result, bar, reader.after_one(so_far, span)) }
   }
 
   before.map(candidate => candidate.with_note(heard, span))
@@ -59,6 +64,22 @@ fn count_nearest(heard: Performance, first: Size, span: Span) -> Size {
 
   twice_middle = heard.time_at(span.start) + heard.time_at(span.end())
   waiting.find_where(hit => 2 * hit.time >= twice_middle) else waiting.size
+}
+
+pub fn end_bars(edit candidates: List<Candidate>) {
+  proved require every candidate in candidates { candidate.draft.is_at_bar_line() }
+  claim candidates.size == old candidates.size
+  claim every at, candidate in candidates {
+    was = (old candidates)[at]
+    candidate.score == was.score
+      and candidate.draft.bar_ticks == was.draft.bar_ticks
+      and candidate.draft.hit_count == was.draft.hit_count
+      and candidate.draft.all_notes() == was.draft.all_notes()
+      and candidate.draft.finished_count() == was.draft.finished_count() + 1
+      and candidate.draft.notes.is_empty()
+  }
+
+  for edit candidate in candidates { candidate.draft.end_bar() }
 }
 
 pub fn offer_all(edit best: List<Candidate>, take offers: List<Candidate>, weight: Weight) {
@@ -106,6 +127,13 @@ pub spec fn all_reach(
     draft.bar_ticks == heard.bar_ticks()
       and ticks_in(draft.notes) == ticks
       and (not is_end or draft.hit_count == heard.hits.size)
+  }
+}
+
+// Each candidate is in this bar, and what it has written there leaves a reader in the same place.
+pub spec fn all_read(candidates: [Candidate], bar: Int, so_far: Reader?) -> Bool {
+  every candidate in candidates {
+    candidate.draft.finished_count() == bar and candidate.draft.reading() == so_far
   }
 }
 

@@ -1,5 +1,6 @@
 // Written music. Both versions are built through a Draft, which can't lose or repeat a hit, and
-// can't end a bar that's too short or too long.
+// can't end a bar that's too short, too long or wrongly bracketed.
+import ./reader { Reader }
 import ./span { Span }
 
 // It holds the recording's hits first..end. If that's none, it's a rest.
@@ -16,6 +17,10 @@ pub type Notation {
   claim @bars.flat_map(bar => hits_in(bar.notes)) == range_list(0, @hit_count)
   claim every bar in @bars { ticks_in(bar.notes) == @bar_ticks }
 
+  // Each note starts where the lengths before it end, and is in just the triplets that the brackets
+  // show. No bracket crosses a bar line.
+  claim every index, bar in @bars { reads_right(bar.notes, index, @bar_ticks) }
+
 pub spec fn Notation.all_notes(self) -> [Note] { @bars.flat_map(bar => bar.notes) }
 
 pub spec fn hits_in(notes: [Note]) -> [Int] {
@@ -23,6 +28,10 @@ pub spec fn hits_in(notes: [Note]) -> [Int] {
 }
 
 pub spec fn ticks_in(notes: [Note]) -> Int { notes.sum(note => note.span.ticks) }
+
+spec fn reads_right(notes: [Note], bar: Int, bar_ticks: Int) -> Bool {
+  reader.after_all(reader.at(bar * bar_ticks), notes) == reader.at((bar + 1) * bar_ticks)
+}
 
 // A linked list, so that copying a draft doesn't copy the bars that it has finished.
 type Finished = nothing | after(Frozen<Finished>, Bar)
@@ -44,6 +53,14 @@ pub type Draft {
   claim listed(@finished).flat_map(bar => hits_in(bar.notes)) + hits_in(@notes)
     == range_list(0, @hit_count)
   claim every bar in listed(@finished) { ticks_in(bar.notes) == @bar_ticks }
+  claim every index, bar in listed(@finished) { reads_right(bar.notes, index, @bar_ticks) }
+
+pub spec fn Draft.finished_count(self) -> Int { listed(@finished).size }
+
+// Where a reader is at the end of the draft.
+pub spec fn Draft.reading(self) -> Reader? {
+  reader.after_all(reader.at(@finished_count() * @bar_ticks), @notes)
+}
 
 pub spec fn Draft.all_notes(self) -> [Note] {
   listed(@finished).flat_map(bar => bar.notes) + @notes
@@ -59,13 +76,19 @@ pub fn Draft.new(bar_ticks: Size) -> Draft {
 pub fn Draft.add(edit self, span: Span, count: Size) {
   claim @all_notes()
     == (old self).all_notes() + [Note { span, first: old @hit_count, end: @hit_count }]
+  claim @reading() == reader.after_one((old self).reading(), span)
 
   @notes.push(Note { span, first: @hit_count, end: @hit_count + count })
   @hit_count += count
 }
 
+pub spec fn Draft.is_at_bar_line(self) -> Bool {
+  ticks_in(@notes) == @bar_ticks and reads_right(@notes, @finished_count(), @bar_ticks)
+}
+
 pub fn Draft.end_bar(edit self) {
-  proved require ticks_in(@notes) == @bar_ticks
+  proved require @is_at_bar_line()
+  claim @finished_count() == (old self).finished_count() + 1
   claim @all_notes() == (old self).all_notes()
 
   @finished = Frozen.of(Finished.after(@finished, Bar { notes: @notes }))
@@ -74,7 +97,7 @@ pub fn Draft.end_bar(edit self) {
 
 pub fn Draft.finish(self) -> Notation {
   proved require @notes.is_empty()
-  claim result.all_notes() == @all_notes()
+  claim result.all_notes() == @all_notes() and result.bars.size == @finished_count()
 
   var bars = List<Bar>(), rest = @finished
   while rest is :after(earlier, bar) {

@@ -13,10 +13,9 @@ test "notes take the hits in turn, across bar lines" {
 }
 
 test "the bars of the longest recording don't overflow the stack" {
-  beat = span.of_bar(0, 1)[0]
-  var draft = Draft(beat.ticks)
-  for _ in 0..1_000_000 {
-    draft.add(beat, 1)
+  var draft = Draft(span.beat_ticks)
+  for bar in 0..1_000_000 {
+    draft.add(span.of_bar(bar * span.beat_ticks, 1)[0], 1)
     draft.end_bar()
   }
 

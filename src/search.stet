@@ -4,16 +4,19 @@
 // next span, even in the next bar. Spans therefore can't be chosen one at a time. But all that a
 // draft passes on to later spans is how many hits it has placed, so the search goes from left to
 // right and keeps just the best draft for each such count.
-import ./candidate { Candidate, all_reach, all_scored, covers, offer_all, with_note }
+import ./candidate {
+  Candidate, all_reach, all_read, all_scored, covers, end_bars, offer_all, with_note,
+}
 import ./notation { Draft, Notation }
 import ./performance { Performance }
 import ./plan { Plan, Rival, follow, follow_all, follow_bars }
+import ./reader { Reader }
 import ./score { Score, Weight, total_cost }
 import ./span { Span }
 
 pub fn write(heard: Performance, weight: Weight) -> Notation {
   claim result.hit_count == heard.hits.size
-  claim result.bar_ticks == heard.meter * span.beat_ticks
+  claim result.bar_ticks == heard.meter * span.beat_ticks and result.bars.size == heard.bar_count
 
   // No other way to divide the bars scores better, and any with fewer triplets scores worse.
   claim every plan: Plan {
@@ -26,6 +29,7 @@ pub fn write(heard: Performance, weight: Weight) -> Notation {
   var candidates: List<Candidate> = [Candidate { draft: Draft(heard.bar_ticks()), score: Score {} }]
   for bar in 0..heard.bar_count {
     invariant all_reach(heard, candidates, bar * heard.bar_ticks(), 0)
+    invariant all_read(candidates, bar, reader.at(bar * heard.bar_ticks()))
     invariant every candidate in candidates { candidate.draft.notes.is_empty() }
     invariant all_scored(heard, weight, candidates)
     invariant every plan: Plan {
@@ -36,6 +40,7 @@ pub fn write(heard: Performance, weight: Weight) -> Notation {
     groups = span.of_bar(start, heard.meter)
     for at, group in groups {
       invariant all_reach(heard, candidates, start, groups[..at].sum(done => done.ticks))
+      invariant all_read(candidates, bar, reader.at(start + groups[..at].sum(done => done.ticks)))
       invariant all_scored(heard, weight, candidates)
       invariant every plan: Plan {
         covers(
@@ -45,12 +50,13 @@ pub fn write(heard: Performance, weight: Weight) -> Notation {
         )
       }
 
+      proof reader.plain_note_is_read(group)
       candidates = extend(heard, weight, candidates, group)
     }
 
     // The groups fill the bar.
     prove all_reach(heard, candidates, start, heard.bar_ticks())
-    for edit candidate in candidates { candidate.draft.end_bar() }
+    end_bars(edit candidates)
   }
 
   [winner] = candidates else panic("the last note places every hit, which leaves one candidate")
@@ -70,6 +76,13 @@ fn extend(heard: Performance, weight: Weight, before: [Candidate], span: Span) -
     if all_reach(heard, before, bar_start, span.start - bar_start) {
       all_reach(heard, result, bar_start, span.start + span.ticks - bar_start)
     }
+  }
+
+  claim every bar: Size, so_far: Reader? {
+    if all_read(before, bar, so_far) { all_read(result, bar, reader.after_one(so_far, span)) }
+  } by {
+    if span.can_divide(2) { reader.halves_read_as_one(so_far, span) }
+    if span.can_divide(3) { reader.triplet_reads_as_one(so_far, span) }
   }
 
   var best = List<Candidate>()

@@ -26,6 +26,11 @@ pub type Span {
   claim @ticks * @value * 3.power(@nesting) == whole_ticks * 2.power(@nesting)
   claim @value is 1 | 2 | 4 | 8 | 16 | 32 | 64
   claim @nesting <= 3 and 2.power(@nesting) <= @value
+  claim if @nesting == 0 {
+    not @is_in_long_triplet
+  } else {
+    @is_in_long_triplet or @ticks <= beat_ticks
+  }
 
   // These show that dividing it can't overflow.
   claim @start + @ticks <= max_tick and @ticks >= shortest_ticks and @ticks * @value <= whole_ticks
