@@ -2,7 +2,9 @@
 
 ## Open questions
 - **Where is the old C module?** None came with the spec, so legacy/ has one that was written from
-  its description. The real one can replace it behind the two functions of legacy/beatgrid.h.
+  its description. The real one can replace it behind the two functions of legacy/beatgrid.h. Does it
+  round as that header says? Rule 5 needs that, so a run is refused if a hit isn't snapped to its
+  nearest quarter of a beat, or from halfway to the later one.
 - **Where does a bar begin?** The spec doesn't say, so the first hit is beat one of bar one. A
   recording that starts with a pickup gets its bar lines in the wrong places.
 

@@ -1,7 +1,7 @@
 // A recording, with what the old module makes of it. The module's answers are checked here, so that
 // the rest of the program can rely on them.
 import ./old_module { OldModule, Tempo }
-import ./recording { Hit }
+import ./recording { Hit, HitTime }
 import ./span { Meter, beat_ticks }
 
 // The old module's grid has four slots to a beat.
@@ -24,6 +24,7 @@ pub type Performance {
   claim in_played_order(@hits)
   claim @slots.size == @hits.size and @bar_count > 0
   claim every slot in @slots { 0 <= slot * slot_ticks < @bar_count * @bar_ticks() }
+  claim every i, slot in @slots { snaps_to(@beats, @hits[i].time, slot * slot_ticks) }
 
 pub spec fn in_played_order(hits: [Hit]) -> Bool {
   every i in 1..hits.size { hits[i - 1].time <= hits[i].time }
@@ -44,7 +45,8 @@ pub fn Performance.new(take hits: List<Hit>, meter: Meter, tempo: Tempo?) -> Per
   slots = OldModule.snap(times, beats)
   if slots.size != hits.size
       or not slots.is_sorted()
-      or not slots.all(slot => 0 <= slot <= closing_beat * beat_slots) {
+      or not slots.all(slot => 0 <= slot <= closing_beat * beat_slots)
+      or not (every i, slot in slots { is_nearest_slot(beats, hits[i].time, slot) }) {
     fail Problem.bad_slots
   }
 
@@ -60,20 +62,47 @@ fn are_usable(beats: [Int], closing_beat: Int, times: [Int]) -> Bool {
     and every i in 1..beats.size { beats[i - 1] < beats[i] }
 }
 
+// The search only puts hits on their nearest notes. If the old module could put one elsewhere, it
+// could split a flam for free, and score better than the search.
+fn is_nearest_slot(beats: [Int], time: HitTime, slot: Int) -> Bool {
+  claim result == snaps_to(beats, time, slot * slot_ticks)
+
+  tick = slot * slot_ticks
+  slot_time = time_among(beats, tick)
+  (slot == 0 or 2 * time >= time_among(beats, tick - slot_ticks) + slot_time)
+    and 2 * time < slot_time + time_among(beats, tick + slot_ticks)
+}
+
+// The slot before this tick is no nearer to the time, and the one after it is further.
+spec fn snaps_to(beats: [Int], time: Int, tick: Int) -> Bool {
+  lateness = time - exact_time_among(beats, tick)
+  (tick == 0 or -lateness <= time - exact_time_among(beats, tick - slot_ticks))
+    and lateness < exact_time_among(beats, tick + slot_ticks) - time
+}
+
 pub fn Performance.bar_ticks(self) -> Size { @meter * beat_ticks }
 
 // When a tick falls, in microseconds. Each beat's ticks are evenly spaced.
-pub spec fn Performance.exact_time_at(self, tick: Int) -> Int {
-  earlier = @beats.get(tick / beat_ticks) else 0
-  later = @beats.get(tick / beat_ticks + 1) else earlier
+pub spec fn Performance.exact_time_at(self, tick: Int) -> Int { exact_time_among(@beats, tick) }
+
+spec fn exact_time_among(beats: [Int], tick: Int) -> Int {
+  opaque
+  earlier = beats.get(tick / beat_ticks) else 0
+  later = beats.get(tick / beat_ticks + 1) else earlier
   earlier + (later - earlier) * (tick % beat_ticks) / beat_ticks
 }
 
 pub fn Performance.time_at(self, tick: Size) -> Int {
   claim result == @exact_time_at(tick)
 
+  time_among(@beats, tick)
+}
+
+fn time_among(beats: [Int], tick: Size) -> Int {
+  claim result == exact_time_among(beats, tick)
+
   beat = tick / beat_ticks
   offset = tick % beat_ticks
-  if offset == 0 { return @beats[beat] }
-  @beats[beat] + (@beats[beat + 1] - @beats[beat]) * offset / beat_ticks
+  if offset == 0 { return beats[beat] }
+  beats[beat] + (beats[beat + 1] - beats[beat]) * offset / beat_ticks
 }

@@ -29,6 +29,17 @@ test "slots that are missing, out of order or off the grid are refused" {
   expect Performance(taps([0, 5]), 1, none) fails :bad_slots
 }
 
+test "only a hit's nearest slot is accepted, and halfway goes to the later one" {
+  (time, nearest) = each((74, 0), (75, 1), (224, 1), (225, 2), (524, 3), (525, 4))
+  slot = each(0..=4)
+  OldModule.snap.answer_next([0, slot])
+  if slot == nearest {
+    expect on_steady_beats(taps([0, time])).slots == [0, slot]
+  } else {
+    expect on_steady_beats(taps([0, time])) fails :bad_slots
+  }
+}
+
 test "the C module's real answers pass, whatever is played" (
   times: List<u16>,
   meter: Meter,
