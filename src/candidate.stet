@@ -121,7 +121,7 @@ pub spec fn all_reach(
   bar_start: Int,
   ticks: Int,
 ) -> Bool {
-  is_end = bar_start + ticks == heard.bar_count * heard.bar_ticks()
+  is_end = bar_start + ticks == heard.end_tick()
   every candidate in candidates {
     draft = candidate.draft
     draft.bar_ticks == heard.bar_ticks()

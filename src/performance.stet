@@ -25,6 +25,7 @@ pub type Performance {
   claim @slots.size == @hits.size and @bar_count > 0
   claim every slot in @slots { 0 <= slot * slot_ticks < @bar_count * @bar_ticks() }
   claim every i, slot in @slots { snaps_to(@beats, @hits[i].time, slot * slot_ticks) }
+  claim @slots.is_sorted() and @beats.is_sorted() and @bar_count * @meter < @beats.size
 
 pub spec fn in_played_order(hits: [Hit]) -> Bool {
   every i in 1..hits.size { hits[i - 1].time <= hits[i].time }
@@ -82,6 +83,8 @@ spec fn snaps_to(beats: [Int], time: Int, tick: Int) -> Bool {
 
 pub fn Performance.bar_ticks(self) -> Size { @meter * beat_ticks }
 
+pub spec fn Performance.end_tick(self) -> Int { @bar_count * @bar_ticks() }
+
 // When a tick falls, in microseconds. Each beat's ticks are evenly spaced.
 pub spec fn Performance.exact_time_at(self, tick: Int) -> Int { exact_time_among(@beats, tick) }
 
@@ -105,4 +108,19 @@ fn time_among(beats: [Int], tick: Size) -> Int {
   offset = tick % beat_ticks
   if offset == 0 { return beats[beat] }
   beats[beat] + (beats[beat + 1] - beats[beat]) * offset / beat_ticks
+}
+
+pub proof fn later_tick_is_no_earlier(heard: Performance, tick: Int, later: Int) {
+  require 0 <= tick <= later <= heard.end_tick()
+  claim heard.exact_time_at(tick) <= heard.exact_time_at(later)
+
+  falls_in_its_beat(heard.beats, tick)
+  falls_in_its_beat(heard.beats, later)
+  prove later / beat_ticks < heard.beats.size
+}
+
+proof fn falls_in_its_beat(beats: [Int], tick: Int) {
+  require beats.is_sorted() and 0 <= tick and tick / beat_ticks < beats.size
+  claim beats[tick / beat_ticks] <= exact_time_among(beats, tick)
+  claim if beats.get(tick / beat_ticks + 1) is some(next) { exact_time_among(beats, tick) <= next }
 }

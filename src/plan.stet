@@ -1,10 +1,25 @@
 // Every notation that the search could have chosen, and what each would cost. Only claims use this.
-import ./performance { Performance }
+import ./performance { Performance, slot_ticks }
 import ./score { Cost, Weight, note_cost }
 import ./span { Span, beat_ticks }
 
 // Which spans to divide, and into how many parts. Any other span is one note or rest.
-pub type Plan = Map<Span, span.Parts>
+pub type Plan =
+  | listed(Map<Span, span.Parts>)
+  | snapped  // the old version's, which halves each span that has a hit's slot inside it
+
+pub spec fn parts_in(heard: Performance, plan: Plan, span: Span) -> Int {
+  match plan {
+    :listed(divisions) => if divisions.get(span) is some(parts) { parts } else { 1 }
+    :snapped => {
+      is_split = any slot in heard.slots {
+        span.start < slot * slot_ticks < span.start + span.ticks
+      }
+
+      if is_split { 2 } else { 1 }
+    }
+  }
+}
 
 // How many hits a plan has placed so far, and at what cost.
 pub spec data Rival { hit_count: Int, cost: Cost }
@@ -23,9 +38,7 @@ pub spec fn Rival.matches(self, other: Rival) -> Bool {
 pub spec fn end_of_nearest(heard: Performance, first: Int, span: Span) -> Int {
   opaque
   end = span.start + span.ticks
-  if end == heard.bar_count * heard.bar_ticks() or not (0 <= first <= heard.hits.size) {
-    return heard.hits.size
-  }
+  if end == heard.end_tick() or not (0 <= first <= heard.hits.size) { return heard.hits.size }
 
   next = heard.hits[first..].find_where(
     hit => hit.time - heard.exact_time_at(span.start) >= heard.exact_time_at(end) - hit.time
@@ -52,10 +65,10 @@ pub spec fn follow(
 ) -> Rival {
   decreases span.ticks
 
-  if plan.get(span) == 2 and is_long_enough(span, 2) {
+  if parts_in(heard, plan, span) == 2 and is_long_enough(span, 2) {
     first = follow(heard, weight, plan, rival, span.part(0, 2))
     follow(heard, weight, plan, first, span.part(1, 2))
-  } else if plan.get(span) == 3 and is_long_enough(span, 3) {
+  } else if parts_in(heard, plan, span) == 3 and is_long_enough(span, 3) {
     first = follow(heard, weight, plan, rival, span.part(0, 3))
     second = follow(heard, weight, plan, first, span.part(1, 3))
     follow(heard, weight, plan, second, span.part(2, 3))

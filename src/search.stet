@@ -7,6 +7,7 @@
 import ./candidate {
   Candidate, all_reach, all_read, all_scored, covers, end_bars, offer_all, with_note,
 }
+import ./fixed_grid
 import ./notation { Draft, Notation }
 import ./performance { Performance }
 import ./plan { Plan, Rival, follow, follow_all, follow_bars }
@@ -61,6 +62,14 @@ pub fn write(heard: Performance, weight: Weight) -> Notation {
 
   [winner] = candidates else panic("the last note places every hit, which leaves one candidate")
   winner.draft.finish()
+}
+
+// The new version never scores worse than the old one.
+pub proof fn never_scores_worse(heard: Performance, weight: Weight) {
+  claim if write(heard, weight) returns found and fixed_grid.write(heard) returns snapped {
+    total_cost(heard, weight, found.all_notes()).combined
+      <= total_cost(heard, weight, snapped.all_notes()).combined
+  }
 }
 
 // Returns the best ways to continue these candidates through a span.
