@@ -7,6 +7,7 @@ import ./score { Weight, total_cost }
 import ./span { Span }
 
 pub fn write(heard: Performance) -> Notation {
+  claim terminates
   claim result.hit_count == heard.hits.size
   claim result.bar_ticks == heard.meter * span.beat_ticks and result.bars.size == heard.bar_count
 
@@ -55,6 +56,7 @@ pub fn write(heard: Performance) -> Notation {
 // that nobody would write.
 fn write_span(edit draft: Draft, heard: Performance, span: Span) {
   proved require is_on_grid(heard, span) and are_due_before(heard, draft.hit_count, span.start)
+  decreases span.ticks
   claim draft.bar_ticks == old draft.bar_ticks
   claim ticks_in(draft.notes) == ticks_in(old draft.notes) + span.ticks
   claim are_due_before(heard, draft.hit_count, span.end())

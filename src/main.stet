@@ -3,10 +3,11 @@ import cli
 import io
 import system
 import ./fixed_grid
+import ./notation { Notation }
 import ./old_module { Tempo }
 import ./performance { Performance }
 import ./recording
-import ./score { Weight }
+import ./score { Weight, total_cost }
 import ./search
 import ./sheet { Version }
 import ./span { Meter }
@@ -33,6 +34,26 @@ fn read_input(file: cli.FileOrDash?) -> Text {
 type NotText {}
 
 fn run(options: Options) {
+  // The page is made from the hits that were read, under the options that were given.
+  claim before sheet.text(shown, _, weight) {
+    last recording.parse returned played
+      and shown.hits == played
+      and shown.meter == options.meter
+      and weight == options.weight
+  }
+
+  // Both of its versions have every hit and the same bars, and the second scores no worse.
+  claim before sheet.text(shown, printed, weight) {
+    printed is [snapped, found]
+      and is_all_of(snapped.written, shown)
+      and is_all_of(found.written, shown)
+      and total_cost(shown, weight, found.written.all_notes()).combined
+        <= total_cost(shown, weight, snapped.written.all_notes()).combined
+  }
+
+  claim before io.write_stdout(bytes) { last sheet.text returned page and bytes == page.bytes }
+  claim if succeeds { io.write_stdout returned _ }
+
   hits = recording.parse(read_input(options.file))
   heard = Performance(hits, options.meter, options.tempo)
   versions = [
@@ -49,6 +70,12 @@ fn run(options: Options) {
   ]
 
   io.write_stdout(sheet.text(heard, versions, options.weight))
+}
+
+spec fn is_all_of(written: Notation, heard: Performance) -> Bool {
+  written.hit_count == heard.hits.size
+    and written.bars.size == heard.bar_count
+    and written.bar_ticks == heard.meter * span.beat_ticks
 }
 
 fn report(exit_code: u8, message: Str) -> u8 {

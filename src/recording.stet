@@ -22,14 +22,44 @@ data Entry { line_number: Int, micros: Int, pad: Text }
 
 // Returns the hits in the order that they were played, whatever the order of the lines.
 pub fn parse(text: Str) -> List<Hit> {
+  // Each pad has a hit for each line that names it.
+  claim if succeeds {
+    every pad: Text {
+      result.count(hit => hit.pad == pad) == text.lines().count(line => is_hit_on(line, pad))
+    }
+  }
+
+  claim if succeeds {
+    every i in 1..result.size { result[i - 1].time <= result[i].time }
+  }
+
+  lines = text.lines()
   var entries = List<Entry>()
-  for index, line in text.lines() {
+  for index, line in lines {
+    invariant every pad: Text {
+      entries.count(entry => entry.pad == pad) == lines[..index].count(done => is_hit_on(done, pad))
+    }
+
     words = words_before_comment(line)
     if not words.is_empty() { entries.push(parse_entry(words, index + 1)) }
   }
 
   entries.sort_by_int(entry => entry.micros)
+  since_first(entries)
+}
+
+fn since_first(entries: [Entry]) -> List<Hit> {
+  claim if succeeds {
+    every pad: Text {
+      result.count(hit => hit.pad == pad) == entries.count(entry => entry.pad == pad)
+    }
+  }
+
   entries.map(entry => entry.hit_since(entries[0].micros))
+}
+
+spec fn is_hit_on(line: Str, pad: Str) -> Bool {
+  line.word_list() is [time, name, ..] and not time.starts_with("#") and name == pad.bytes
 }
 
 // Only a # that begins a word starts a comment, so that tom#1 and tom#2 are different pads.

@@ -16,6 +16,7 @@ import ./score { Score, Weight, total_cost }
 import ./span { Span }
 
 pub fn write(heard: Performance, weight: Weight) -> Notation {
+  claim terminates
   claim result.hit_count == heard.hits.size
   claim result.bar_ticks == heard.meter * span.beat_ticks and result.bars.size == heard.bar_count
 
@@ -74,6 +75,7 @@ pub proof fn never_scores_worse(heard: Performance, weight: Weight) {
 
 // Returns the best ways to continue these candidates through a span.
 fn extend(heard: Performance, weight: Weight, before: [Candidate], span: Span) -> List<Candidate> {
+  decreases span.ticks
   claim if all_scored(heard, weight, before) { all_scored(heard, weight, result) }
   claim every plan: Plan, rival: Rival {
     if covers(before, weight, rival) {
