@@ -32,6 +32,11 @@ test "the first hit after a long pause is on a beat" {
   expect beats.last_items(4) == [8_500_000, 9_200_000, 9_700_000, 10_200_000]
 }
 
+test "a pause has to be longer than eight beats to move the beat" {
+  expect OldModule.find_beats([0, 3_900_000], 120, 1).last_items(2) == [3_500_000, 4_000_000]
+  expect OldModule.find_beats([0, 4_100_000], 120, 1).last_items(2) == [4_100_000, 4_600_000]
+}
+
 test "a lone hit gets the usual tempo, and as many spare beats as were asked for" {
   expect OldModule.find_beats([0], none, 2) == [0, 600_000, 1_200_000]
 }

@@ -49,3 +49,25 @@ test "the C module's real answers pass, whatever is played" (
   heard = Performance(hits, meter, tempo)
   expect heard.time_at(heard.bar_count * heard.bar_ticks()) > hits[hits.size - 1].time
 }
+
+// From hits that are almost together to a pause of a minute.
+table Pause | micros: Int {
+  flam      | 1
+  roll      | 137
+  groove    | 4999
+  silence   | 250_001
+}
+
+test "they also pass at any microsecond, among flams, rolls and silences" (
+  gaps: List<(u8, Pause)>,
+  meter: Meter,
+  tempo: Tempo?,
+) {
+  var hits = taps([0]), time = 0
+  for (count, pause) in gaps {
+    time += Int(count) * pause.micros
+    hits.push(Hit { time, pad: "snare" })
+  }
+
+  expect Performance(hits, meter, tempo) succeeds
+}

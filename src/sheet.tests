@@ -111,7 +111,14 @@ data Tally { error: Int = 0, clutter: Int = 0, triplets: Int = 0 }
 fn shown(micros: Int) -> Text { ((F64(micros) / 100.0).round() / 10.0).to_fixed(1) }
 
 // Follows one version with the recording, and pairs each pad's marks with its hits in order.
-data Listener { unheard: List<Hit>, beats: List<Int>, meter: Meter, weight: Weight }
+data Listener {
+  unheard: List<Hit>,
+  beats: List<Int>,
+  meter: Meter,
+  weight: Weight,
+  note_times: List<Int> = [],
+  pairs: List<(Int, Int)> = [],  // when each hit was played, and when it's written
+}
 
 // Written times are rounded down to a microsecond.
 fn Listener.time_at(self, step: Int) -> Int {
@@ -133,6 +140,9 @@ fn Listener.read_bar(edit self, index: Int, bar: Str) -> Tally {
     triplets: lengths.count("3["),
   }
 
+  times = columns.map(column => @time_at(index * @meter * beat_steps + column.start))
+  @note_times.extend(times)
+
   var is_silent = List.filled(columns.size, true), last_pad = ""
   for line in lines[3..] {
     pad = line.cut(' ').0
@@ -141,10 +151,11 @@ fn Listener.read_bar(edit self, index: Int, bar: Str) -> Tally {
     last_pad = pad
 
     for at, count in counts {
-      written_time = @time_at(index * @meter * beat_steps + columns[at].start)
       for stroke in 0..count {
         next = @unheard.find_where(hit => hit.pad == pad) else panic("{pad} has an extra mark")
-        tally.error += (@unheard.remove(next).time - written_time).abs()
+        time = Int(@unheard.remove(next).time)
+        @pairs.push((time, times[at]))
+        tally.error += (time - times[at]).abs()
         if stroke > 0 { tally.clutter += 3 }
         is_silent[at] = false
       }
@@ -179,6 +190,11 @@ fn proofread(hits: [Hit], pulse: Pulse, meter: Meter, weight: Weight) {
     var listener = Listener { unheard: hits, beats, meter, weight }, tallies = List<Tally>()
     for index, bar in bars { tallies.push(listener.read_bar(index, bar)) }
     expect listener.unheard.is_empty()
+
+    // Each hit is on its nearest note, and halfway goes to the later.
+    for (time, written_time) in listener.pairs {
+      expect listener.note_times.min_by(note => ((note - time).abs(), -note)) == written_time
+    }
 
     error = tallies.sum(tally => tally.error)
     clutter = tallies.sum(tally => tally.clutter)
