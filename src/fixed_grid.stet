@@ -73,7 +73,6 @@ fn write_span(edit draft: Draft, heard: Performance, span: Span) {
     proof snapped_hits_are_nearest(heard, span, draft.hit_count, draft.hit_count + count)
     draft.add(span, count)
   } else {
-    prove plan.parts_in(heard, :snapped, span) == 2
     prove span.ticks % (2 * slot_ticks) == 0
     proof reader.halves_read_as_one(draft.reading(), span)
     write_span(edit draft, heard, span.part(0, 2))
@@ -104,15 +103,10 @@ proof fn snapped_hits_are_nearest(heard: Performance, span: Span, first: Int, en
   require are_due_before(heard, first, span.start) and are_due_before(heard, end, span.end())
   claim end_of_nearest(heard, first, span) == end
 
-  prove span.end() % slot_ticks == 0
-
   spec twice_middle = heard.exact_time_at(span.start) + heard.exact_time_at(span.end())
-  prove first <= end by {
-    if end < first { prove heard.slots[end] * slot_ticks < span.start }
-  }
 
+  // The note's own hits come before its middle.
   prove every i in first..end { 2 * heard.hits[i].time < twice_middle } by {
-    prove heard.slots[i] * slot_ticks == span.start
     later_tick_is_no_earlier(heard, span.start + slot_ticks, span.end())
   }
 
@@ -120,6 +114,8 @@ proof fn snapped_hits_are_nearest(heard: Performance, span: Span, first: Int, en
     spec tick = heard.slots[end] * slot_ticks
     later_tick_is_no_earlier(heard, span.start, tick - slot_ticks)
     later_tick_is_no_earlier(heard, span.end(), tick)
+
+    // The next hit doesn't.
     prove 2 * heard.hits[end].time >= twice_middle
   }
 }

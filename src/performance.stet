@@ -116,7 +116,6 @@ pub proof fn later_tick_is_no_earlier(heard: Performance, tick: Int, later: Int)
 
   falls_in_its_beat(heard.beats, tick)
   falls_in_its_beat(heard.beats, later)
-  prove later / beat_ticks < heard.beats.size
 }
 
 proof fn falls_in_its_beat(beats: [Int], tick: Int) {
