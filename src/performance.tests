@@ -1,4 +1,4 @@
-import ./helpers { on_steady_beats, taps }
+import ./helpers { on_beats, on_steady_beats, taps }
 
 test "an early last hit on beat one gets a bar of its own" {
   expect on_steady_beats(taps([0, 2324])).bar_count == 1
@@ -38,6 +38,13 @@ test "only a hit's nearest slot is accepted, and halfway goes to the later one" 
   } else {
     expect on_steady_beats(taps([0, time])) fails :bad_slots
   }
+}
+
+test "the C module and the check agree to the microsecond, when a beat doesn't divide by four" {
+  // The slots fall at 0, 150,000, 300,001, 450,002 and 600,003.
+  times = [0, 74_999, 75_000, 225_000, 225_001, 375_001, 375_002, 525_002, 525_003]
+  hits = times.map(time => Hit { time, pad: "snare" })
+  expect on_beats(hits, [0, 600_003, 1_200_000], 1).slots == [0, 0, 1, 1, 2, 2, 3, 3, 4]
 }
 
 test "the C module's real answers pass, whatever is played" (

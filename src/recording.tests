@@ -9,6 +9,15 @@ test "the clock may start anywhere" {
   expect parse("-0.25 a\n0.30000000000000004 a").map(hit => hit.time) == [0, 550_000]
 }
 
+test "times are rounded to the nearest microsecond" {
+  expect parse("0 a\n0.0000014 a\n0.0000016 a\n1.001 a").map(hit => hit.time)
+    == [0, 1, 2, 1_001_000]
+}
+
+test "a pad's name is kept exactly" {
+  expect parse("0 Snare\n1 snare\n2 cajón").map(hit => hit.pad) == ["Snare", "snare", "cajón"]
+}
+
 test "a bad line is refused, with its number" {
   expect parse("0 a\n\n{each("1", "snare", "1 floor tom")}") fails BadLine {
     number: 3,

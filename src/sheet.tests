@@ -21,6 +21,11 @@ test "a bar shows its beats, triplets, rests, flams and pads" {
     """
 }
 
+test "the summary's tempo is the average over all the bars" {
+  heard = on_beats(taps([0, 600]), [0, 600_000, 1_000_000, 2_000_000], 1)
+  expect summary(heard) == "2 hits in 2 bars of 1/4, at about 120 beats a minute"
+}
+
 test milliseconds {
   0      => "0.0"
   49     => "0.0"
