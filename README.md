@@ -54,20 +54,33 @@ how many milliseconds each hit is from where it's written. The **clutter** adds 
 | extra hit of one pad on one note | 3 |
 
 ## What's proved
-These hold of every notation that the program makes, whatever the C module answers.
+These hold of the two notations that the command hands to the printer, whatever the C module answers.
+- Each pad has one hit for each line of the recording that names it.
 - Both versions hold every hit exactly once, in the order of their times.
-- In both, each note lasts as long as it's written, and each bar's notes add up to exactly one bar.
-- No other division of the bars scores better than the new version, and any with fewer triplets
-  scores worse. That's among those that put each hit on its nearest note.
-- A notation's score is the measure above, given where its notes start and which brackets they're in.
-  That those match the printed page is only tested.
+- Both have the same number of bars, in the meter that was asked for. Each note lasts as long as it's
+  written, and each bar's notes add up to exactly one bar.
+- Each note starts where the lengths before it end, and is in just the triplets that its brackets
+  show. Each bracket takes the time of one plain note, and closes in its own bar.
+- A notation's score is the measure above, given the time at which each part of a beat falls.
+- A bar starts as the fewest whole, half and quarter notes. Any note may be divided into two or three
+  equal parts, unless they'd be shorter than a 64th note.
+- No other such division scores better than the new version, and any with fewer triplets scores
+  worse. That's among those that put each hit on its nearest note.
+- The new version never scores worse than the old, under the `--clutter` that was given. This rests
+  on the check of the C module's snapping, below.
+- Writing either version can't go on forever.
 
-## What's only tested, or checked as it runs
-- Reading the recording and printing the page are tested. One test reads the printed page back,
-  and checks its bars, brackets, hits and timing error against what was played.
-- Which divisions are allowed (all of them, down to the length of a 64th note) is tested.
-- So is that the old version puts each hit where the C module did, and that the new one never scores
-  worse than it.
-- Nothing is proved of the C module in legacy/, which runs in a sandbox. Its beat finding is tested.
-  Every run checks that its beats rise and cover the recording, and that it snapped every hit in order.
-- That the program always finishes with an answer is tested.
+The proofs stop at the page's text, at the C module, and at turning a line's digits into a time.
+
+## What's checked on every run
+Nothing is proved of the C module in legacy/, which runs in a sandbox. A run is refused unless its
+beats rise and cover the recording, and it snapped every hit, in order, to the nearest quarter of a beat.
+
+## What's only tested
+- Reading the options, the file and each line's time, and refusing bad ones.
+- Printing. A test reads whole pages back, on steady, uneven and found beats. From the text, it checks
+  the lengths, brackets, beat row, rest marks and hits, and works out every printed score.
+- That a beat's parts are evenly spaced in time, and that each hit is printed on its nearest note.
+- That the old version puts each hit where the C module did, and which bar is the last.
+- The C module's beat finding, and that its real answers pass the checks.
+- That the program doesn't panic, and copes with a recording of 24 hours.
