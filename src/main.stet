@@ -42,11 +42,12 @@ fn run(options: Options) {
       and weight == options.weight
   }
 
-  // Both of its versions have every hit and the same bars, and the second scores no worse.
+  // Both of its versions have every hit and the same bars, and nothing beats the second.
   claim before sheet.text(shown, printed, weight) {
     printed is [snapped, found]
       and is_all_of(snapped.written, shown)
       and is_all_of(found.written, shown)
+      and search.is_best(shown, weight, found.written)
       and total_cost(shown, weight, found.written.all_notes()).combined
         <= total_cost(shown, weight, snapped.written.all_notes()).combined
   }

@@ -19,14 +19,7 @@ pub fn write(heard: Performance, weight: Weight) -> Notation {
   claim terminates
   claim result.hit_count == heard.hits.size
   claim result.bar_ticks == heard.meter * span.beat_ticks and result.bars.size == heard.bar_count
-
-  // No other way to divide the bars scores better, and any with fewer triplets scores worse.
-  claim every plan: Plan {
-    chosen = total_cost(heard, weight, result.all_notes())
-    other = follow_bars(heard, weight, plan, heard.bar_count).cost
-    chosen.combined <= other.combined
-      and if other.triplets < chosen.triplets { chosen.combined < other.combined }
-  }
+  claim is_best(heard, weight, result)
 
   var candidates: List<Candidate> = [Candidate { draft: Draft(heard.bar_ticks()), score: Score {} }]
   for bar in 0..heard.bar_count {
@@ -63,6 +56,16 @@ pub fn write(heard: Performance, weight: Weight) -> Notation {
 
   [winner] = candidates else panic("the last note places every hit, which leaves one candidate")
   winner.draft.finish()
+}
+
+// No other way to divide the bars scores better, and any with fewer triplets scores worse.
+pub spec fn is_best(heard: Performance, weight: Weight, written: Notation) -> Bool {
+  every plan: Plan {
+    chosen = total_cost(heard, weight, written.all_notes())
+    other = follow_bars(heard, weight, plan, heard.bar_count).cost
+    chosen.combined <= other.combined
+      and if other.triplets < chosen.triplets { chosen.combined < other.combined }
+  }
 }
 
 // The new version never scores worse than the old one.
