@@ -96,6 +96,32 @@ test "--clutter may be anything from 0 to 10,000" with scenarios {
   })
 }
 
+test "a closing crash that's a little early is written on the downbeat" with scenarios {
+  with_tool(() => {
+    // The crash is due at 1.5 seconds.
+    ending = "0 snare\n0.375 snare\n0.75 snare\n1.125 snare\n1.45 crash"
+    page = run_command("--bpm 160", input: ending).stdout
+    expect page.cut_text("twos and threes ==\n\n").1 == """
+      bar 1, score 80.0
+      beat    1  2  3  4
+      length  4  4  4  4
+      snare   x  x  x  x
+
+      bar 2, score 70.0
+      beat    1
+      length  1
+      crash   x
+
+      == score: error in ms + 10 * clutter, and lower is better ==
+
+           error  clutter  triplets  score
+      old   43.8       14         0  183.8
+      new   50.0       10         0  150.0
+
+      """
+  })
+}
+
 fn refusal(exit_code: Int, message: Str) -> CommandResult {
   CommandResult { exit_code, stderr: "drumscribe: {message}\n" }
 }
