@@ -33,12 +33,12 @@ pub spec fn Rival.matches(self, other: Rival) -> Bool {
   @hit_count == other.hit_count and is_no_worse(@cost, other.cost)
 }
 
-// A note holds the hits up to the first that's as near to the next note. The last note holds the
-// rest.
+// A note holds the hits up to the first that's as near to the next note, even if that would
+// begin another bar.
 pub spec fn end_of_nearest(heard: Performance, first: Int, span: Span) -> Int {
   opaque
   end = span.start + span.ticks
-  if end == heard.end_tick() or not (0 <= first <= heard.hits.size) { return heard.hits.size }
+  if not (0 <= first <= heard.hits.size) { return heard.hits.size }
 
   next = heard.hits[first..].find_where(
     hit => hit.time - heard.exact_time_at(span.start) >= heard.exact_time_at(end) - hit.time

@@ -58,3 +58,17 @@ test "the new version never scores worse, and with a triplet it scores better" (
   expect found.combined(weight) <= snapped.combined(weight)
   expect found.triplets == 0 or found.combined(weight) < snapped.combined(weight)
 }
+
+// The tick at which each hit is written.
+fn placed(times: [Int], meter: span.Meter, weight: Weight) -> List<Int> {
+  notes = write(on_steady_beats(taps(times), meter), weight).bars.flat_map(bar => bar.notes)
+  notes.flat_map(note => List.filled(note.end - note.first, Int(note.span.start)))
+}
+
+test "wherever the last hit falls, it's written as it would be if more were played later" {
+  meter = each(1, 3, 4)
+  weight = each(0, 10, 30, 1000)
+  for last in 0..=600 * meter by 15 {
+    expect placed([0, last], meter, weight) == placed([0, last, 1800 * meter], meter, weight)[..2]
+  }
+}
