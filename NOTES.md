@@ -24,6 +24,7 @@
   three beats are 2 + 1 and not a triplet, and a triplet never crosses those groups or a bar line.
 - There are no dots or ties, and no note is shorter than a 64th.
 - A hit goes to the note that starts nearest to it, even in the next bar. Halfway goes to the later.
-- Both versions have the same bars, which end with the one that the old module snaps the last hit into.
+- Both versions have the same bars, up to the last in which either has a hit. The last hit is written
+  as it would be if more followed, so starting a bar for it costs no more than leaving that bar silent.
 - After more than eight beats of silence, the next hit is taken to be on a beat.
 - A bar shows only the pads that are played in it, sorted by name.

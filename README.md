@@ -55,6 +55,7 @@ how many milliseconds each hit is from where it's written. The **clutter** adds 
 
 ## What's proved
 These hold of the two notations that the command hands to the printer, whatever the C module answers.
+They end with a spare bar for an early downbeat, which is only printed if either has a hit in it.
 - Each pad has one hit for each line of the recording that names it.
 - Both versions hold every hit exactly once, in the order of their times.
 - Both have the same number of bars, in the meter that was asked for. Each note lasts as long as it's
@@ -81,6 +82,7 @@ beats rise and cover the recording, and it snapped every hit, in order, to the n
 - Printing. A test reads whole pages back, on steady, uneven and found beats. From the text, it checks
   the lengths, brackets, beat row, rest marks and hits, and works out every printed score.
 - That a beat's parts are evenly spaced in time, and that each hit is printed on its nearest note.
-- That the old version puts each hit where the C module did, and which bar is the last.
+- That the old version puts each hit where the C module did, and that the page leaves out only silent
+  bars at the end, and their scores.
 - The C module's beat finding, and that its real answers pass the checks.
 - That the program doesn't panic, and copes with a recording of 24 hours.

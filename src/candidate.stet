@@ -1,6 +1,6 @@
 // The partly written notations that the search is still considering.
 import ./notation { Draft, Note, ticks_in }
-import ./performance { Performance }
+import ./performance { Performance, spare_bar_follows_hits }
 import ./plan { Rival, end_of_nearest }
 import ./reader { Reader }
 import ./score { Score, Weight, total_cost }
@@ -57,11 +57,14 @@ fn Candidate.with_note(self, heard: Performance, span: Span) -> Candidate {
 // Counts the hits from `first` on that are nearer to the span's start than to the next note's.
 fn count_nearest(heard: Performance, first: Size, span: Span) -> Size {
   claim first + result == end_of_nearest(heard, first, span)
+  claim if span.end() == heard.end_tick() and span.ticks <= heard.bar_ticks() {
+    first + result == heard.hits.size
+  } by {
+    spare_bar_follows_hits(heard, span.start)
+    spare_bar_follows_hits(heard, span.end())
+  }
 
   waiting = heard.hits[first..]
-  is_last_note = span.end() == heard.bar_count * heard.bar_ticks()
-  if is_last_note { return waiting.size }
-
   twice_middle = heard.time_at(span.start) + heard.time_at(span.end())
   waiting.find_where(hit => 2 * hit.time >= twice_middle) else waiting.size
 }
@@ -121,7 +124,7 @@ pub spec fn all_reach(
   bar_start: Int,
   ticks: Int,
 ) -> Bool {
-  is_end = bar_start + ticks == heard.end_tick()
+  is_end = ticks == heard.bar_ticks() and bar_start + ticks == heard.end_tick()
   every candidate in candidates {
     draft = candidate.draft
     draft.bar_ticks == heard.bar_ticks()

@@ -22,10 +22,10 @@ pub fn on_steady_beats(take hits: List<Hit>, meter: Meter = 4) -> Performance {
   on_beats(hits, beats, meter)
 }
 
-// Repeats the periods until the beats cover the hits, and one more bar.
+// Repeats the periods until the beats cover the hits, with two bars to spare.
 fn beats_lasting(periods: [Period], hits: [Hit], meter: Meter) -> List<Int> {
   var beats: List<Int> = [0]
-  while beats.size <= meter or beats[beats.size - 1 - meter] <= hits[hits.size - 1].time {
+  while beats.size < 2 * meter or beats[beats.size - 2 * meter] <= hits[hits.size - 1].time {
     beats.push(beats[beats.size - 1] + periods[beats.size % periods.size])
   }
 
@@ -33,8 +33,9 @@ fn beats_lasting(periods: [Period], hits: [Hit], meter: Meter) -> List<Int> {
 }
 
 // The lengths on one line, with r after a rest, a + for each extra hit, and triplets in brackets.
+// It stops after the last bar that has a hit.
 pub fn rhythm(written: Notation) -> Text {
-  bars = written.bars.map(bar => bar.notes.map(note => {
+  bars = written.bars[..written.used_bar_count()].map(bar => bar.notes.map(note => {
     hits = if note.first == note.end { "r" } else { "+".repeat(note.end - note.first - 1) }
     "{"[".repeat(note.span.opens)}{note.span.value}{hits}{"]".repeat(note.span.closes)}"
   }))
@@ -84,6 +85,6 @@ pub fn Pulse.beats(self, hits: [Hit], meter: Meter) -> List<Int> {
   match self {
     :steady => beats_lasting([600_000], hits, meter)
     :uneven(periods) => beats_lasting(periods, hits, meter)
-    :found => OldModule.find_beats(hits.map(hit => Int(hit.time)), none, 1 + meter)
+    :found => OldModule.find_beats(hits.map(hit => Int(hit.time)), none, 2 * meter)
   }
 }

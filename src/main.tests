@@ -91,7 +91,9 @@ test "--clutter decides whether a triplet is worth writing, and prices the score
 test "--clutter may be anything from 0 to 10,000" with scenarios {
   with_tool(() => {
     expect swung_page(0).starts_with("bar 1, score 5.0\n")  // a 32nd note at 375 ms
-    expect swung_page(10_000).starts_with("bar 1, score 40080.0\n")
+
+    // The hit is moved to the next beat.
+    expect swung_page(10_000).ends_with("new  220.0        4         0  40220.0\n")
     expect run_command("--clutter 10001 triplet.txt").exit_code == 2
   })
 }

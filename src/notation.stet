@@ -23,6 +23,17 @@ pub type Notation {
 
 pub spec fn Notation.all_notes(self) -> [Note] { @bars.flat_map(bar => bar.notes) }
 
+// How many bars there are, up to the last that has a hit.
+pub fn Notation.used_bar_count(self) -> Size {
+  claim result <= @bars.size
+  claim every bar in @bars[result..] {
+    every note in bar.notes { note.first == note.end }
+  }
+
+  last = @bars.find_last_where(bar => bar.notes.any(note => note.first != note.end)) else return 0
+  last + 1
+}
+
 pub spec fn hits_in(notes: [Note]) -> [Int] {
   notes.flat_map(note => range_list(note.first, note.end))
 }

@@ -17,12 +17,15 @@ pub table Problem | message: Str {
 pub type Performance {
   pub readonly hits: List<Hit>,
   pub readonly meter: Meter,
-  pub readonly bar_count: Size,
+  pub readonly bar_count: Size,   // including a spare one, for a downbeat that's played early
   pub readonly slots: List<Int>,  // where the old module snapped each hit
   beats: List<Int>,               // in microseconds, at least as far as the last bar line
 }
   claim in_played_order(@hits)
   claim @slots.size == @hits.size and @bar_count > 0
+  claim every hit in @hits {
+    hit.time < exact_time_among(@beats, (@bar_count - 1) * @bar_ticks())
+  }
   claim every slot in @slots { 0 <= slot * slot_ticks < @bar_count * @bar_ticks() }
   claim every i, slot in @slots { snaps_to(@beats, @hits[i].time, slot * slot_ticks) }
   claim @slots.is_sorted() and @beats.is_sorted() and @bar_count * @meter < @beats.size
@@ -38,9 +41,9 @@ pub fn Performance.new(take hits: List<Hit>, meter: Meter, tempo: Tempo?) -> Per
   if hits.is_empty() { fail Problem.no_hits }
   times: List<Int> = hits.map(hit => hit.time)
 
-  // The last hit may snap forward to the next beat, and that may begin a whole bar.
-  beats = OldModule.find_beats(times, tempo, 1 + meter)
-  closing_beat = beats.size - 1 - meter
+  // These beats finish the last hit's bar, and the spare one after it.
+  beats = OldModule.find_beats(times, tempo, 2 * meter)
+  closing_beat = beats.size - 2 * meter
   if not are_usable(beats, closing_beat, times) { fail Problem.bad_beats }
 
   slots = OldModule.snap(times, beats)
@@ -51,7 +54,13 @@ pub fn Performance.new(take hits: List<Hit>, meter: Meter, tempo: Tempo?) -> Per
     fail Problem.bad_slots
   }
 
-  bar_count = slots[slots.size - 1] / (meter * beat_slots) + 1
+  bar_count = closing_beat.ceil_div(meter) + 1
+
+  // The spare bar starts on a beat, which is no earlier than the closing one.
+  spec spare_beat = (bar_count - 1) * meter
+  prove closing_beat <= spare_beat < beats.size
+  prove exact_time_among(beats, spare_beat * beat_ticks) == beats[spare_beat]
+  prove every hit in hits { hit.time < beats[closing_beat] }
   Performance { hits, meter, bar_count, slots, beats }
 }
 
@@ -116,6 +125,14 @@ pub proof fn later_tick_is_no_earlier(heard: Performance, tick: Int, later: Int)
 
   falls_in_its_beat(heard.beats, tick)
   falls_in_its_beat(heard.beats, later)
+}
+
+// No hit is left over after the last note.
+pub proof fn spare_bar_follows_hits(heard: Performance, tick: Int) {
+  require heard.end_tick() - heard.bar_ticks() <= tick <= heard.end_tick()
+  claim every hit in heard.hits { hit.time < heard.exact_time_at(tick) }
+
+  later_tick_is_no_earlier(heard, (heard.bar_count - 1) * heard.bar_ticks(), tick)
 }
 
 proof fn falls_in_its_beat(beats: [Int], tick: Int) {

@@ -1,8 +1,9 @@
 import ./helpers { on_beats, on_steady_beats, taps }
 
-test "an early last hit on beat one gets a bar of its own" {
-  expect on_steady_beats(taps([0, 2324])).bar_count == 1
-  expect on_steady_beats(taps([0, 2325])).bar_count == 2
+test "one spare bar follows the bar that the last hit was played in" {
+  expect on_steady_beats(taps([0])).bar_count == 2
+  expect on_steady_beats(taps([0, 2399])).bar_count == 2
+  expect on_steady_beats(taps([0, 2400])).bar_count == 3
 }
 
 test "ticks follow the beats as the tempo changes" {

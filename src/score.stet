@@ -1,5 +1,5 @@
 // The one measure that both versions are judged by. Lower is better.
-import ./notation { Notation, Note }
+import ./notation { Bar, Note }
 import ./performance { Performance }
 import ./recording { Hit }
 import ./span { Span, beat_ticks }
@@ -24,12 +24,12 @@ pub fn Score.plus(self, other: Score) -> Score {
   }
 }
 
-pub fn of(heard: Performance, written: Notation) -> Score {
+pub fn of(heard: Performance, bars: [Bar]) -> Score {
   claim every weight: Weight {
-    result.cost(weight) == total_cost(heard, weight, written.all_notes())
+    result.cost(weight) == total_cost(heard, weight, bars.flat_map(bar => bar.notes))
   }
 
-  of_notes(heard, written.bars.flat_map(bar => bar.notes))
+  of_notes(heard, bars.flat_map(bar => bar.notes))
 }
 
 pub fn of_notes(heard: Performance, notes: [Note]) -> Score {

@@ -3,7 +3,7 @@ import ./helpers { on_steady_beats, taps }
 
 test "early and late hits both count, and the weight prices the clutter" {
   heard = on_steady_beats(taps([0, 200, 400, 600]))
-  total = of(heard, fixed_grid.write(heard))  // 16 16 16r 16 4 2r
+  total = of(heard, fixed_grid.write(heard).bars[..1])  // 16 16 16r 16 4 2r
   expect total == Score { error: 100_000, clutter: 12, triplets: 0 }
   expect total.combined(0) == 100_000 and total.combined(10) == 220_000
 }

@@ -21,10 +21,6 @@ test "a triplet's notes can be divided again" {
   expect searched([0, 200, 400, 467, 533], 2) == "[8 8 [16 16 16]] 4r"
 }
 
-test "a last bar that only the old version needs is kept as a rest" {
-  expect searched([0, 200, 400, 467, 533], 1) == "[8 8 [16 16 16]] | 4r"
-}
-
 test "loose straight playing gets no triplets, and nor does a waltz" {
   expect searched([0, 322, 585, 768, 890, 1035, 1220]) == "8 8 16 16 16 16 2"
   expect searched([0, 600, 1200], 3) == "4 4 4"
@@ -53,8 +49,8 @@ test "the new version never scores worse, and with a triplet it scores better" (
 ) {
   hits = played(strokes)
   heard = on_beats(hits, pulse.beats(hits, meter), meter)
-  snapped = score.of(heard, fixed_grid.write(heard))
-  found = score.of(heard, write(heard, weight))
+  snapped = score.of(heard, fixed_grid.write(heard).bars)
+  found = score.of(heard, write(heard, weight).bars)
   expect found.combined(weight) <= snapped.combined(weight)
   expect found.triplets == 0 or found.combined(weight) < snapped.combined(weight)
 }

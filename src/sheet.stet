@@ -9,23 +9,31 @@ pub data Version { name: Text, method: Text, written: Notation }
 
 // Returns each version in turn, and then a table of their scores.
 pub fn text(heard: Performance, versions: [Version], weight: Weight) -> Text {
-  var out = "{summary(heard)}\n\n"
+  bar_count = shown_bar_count(versions)
+  var out = "{summary(heard, bar_count)}\n\n"
   for version in versions {
     out.add("== {version.name}: {version.method} ==\n\n")
-    for index, bar in version.written.bars {
+    for index, bar in version.written.bars[..bar_count] {
       combined = score.of_notes(heard, bar.notes).combined(weight)
       out.add("bar {index + 1}, score {milliseconds(combined)}\n{staff(heard, bar)}\n")
     }
   }
 
-  out + score_table(heard, versions, weight)
+  out + score_table(heard, versions, bar_count, weight)
 }
 
-fn summary(heard: Performance) -> Text {
-  minutes = F64(heard.time_at(heard.bar_count * heard.bar_ticks())) / 60_000_000.0
-  tempo = F64(heard.bar_count * heard.meter) / minutes
+// The page ends with the last bar in which any version has a hit.
+fn shown_bar_count(versions: [Version]) -> Size {
+  claim every version in versions { version.written.used_bar_count() <= result }
+
+  versions.map(version => version.written.used_bar_count()).max() else 0
+}
+
+fn summary(heard: Performance, bar_count: Size) -> Text {
+  minutes = F64(heard.time_at(bar_count * heard.bar_ticks())) / 60_000_000.0
+  tempo = F64(bar_count * heard.meter) / minutes
   hits = heard.hits.size.with_noun("hit", "hits")
-  bars = heard.bar_count.with_noun("bar", "bars")
+  bars = bar_count.with_noun("bar", "bars")
   "{hits} in {bars} of {heard.meter}/4, at about {tempo.to_fixed(0)} beats a minute"
 }
 
@@ -80,10 +88,10 @@ fn note_head(hit_count: Int) -> Text {
   }
 }
 
-fn score_table(heard: Performance, versions: [Version], weight: Weight) -> Text {
+fn score_table(heard: Performance, versions: [Version], bar_count: Size, weight: Weight) -> Text {
   var rows: List<List<Text>> = [["", "error", "clutter", "triplets", "score"]]
   for version in versions {
-    total = score.of(heard, version.written)
+    total = score.of(heard, version.written.bars[..bar_count])
     rows.push([
       version.name,
       milliseconds(total.error),

@@ -23,7 +23,35 @@ test "a bar shows its beats, triplets, rests, flams and pads" {
 
 test "the summary's tempo is the average over all the bars" {
   heard = on_beats(taps([0, 600]), [0, 600_000, 1_000_000, 2_000_000], 1)
-  expect summary(heard) == "2 hits in 2 bars of 1/4, at about 120 beats a minute"
+  expect summary(heard, 2) == "2 hits in 2 bars of 1/4, at about 120 beats a minute"
+}
+
+// Each version's rows of lengths, with | between bars.
+fn printed_lengths(times: [Int], meter: Meter, weight: Weight = 10) -> List<Text> {
+  heard = on_steady_beats(taps(times), meter)
+  sections = both_versions(heard, weight).split_text("\n== ").list()[1..3]
+  sections.map(section => {
+    rows = section.lines().filter(line => line.starts_with("length "))
+    rows.map(line => line.words().list()[1..].join(" ")).join(" | ")
+  })
+}
+
+fn both_versions(heard: Performance, weight: Weight) -> Text {
+  versions = [
+    Version { name: "old", method: "any", written: fixed_grid.write(heard) },
+    Version { name: "new", method: "any", written: search.write(heard, weight) },
+  ]
+  text(heard, versions, weight)
+}
+
+test "a last bar that only one version needs is a rest in the other" {
+  expect printed_lengths([0, 200, 400, 467, 533], 1)
+    == ["16 16 16r 16 | 4", "3[8 8 3[16 16 16]] | 4r"]
+  expect printed_lengths([0, 500], 1, 30) == ["8 16r 16 | 4r", "4 | 4"]
+}
+
+test "a last bar that neither version needs is left out" {
+  expect printed_lengths([0, 450], 1) == ["8 16r 16", "8 16r 16"]
 }
 
 test milliseconds {
@@ -176,17 +204,13 @@ fn Listener.read_bar(edit self, index: Int, bar: Str) -> Tally {
 fn proofread(hits: [Hit], pulse: Pulse, meter: Meter, weight: Weight) {
   beats = pulse.beats(hits, meter)
   heard = on_beats(hits, beats, meter)
-  versions = [
-    Version { name: "old", method: "any", written: fixed_grid.write(heard) },
-    Version { name: "new", method: "any", written: search.write(heard, weight) },
-  ]
-  page = text(heard, versions, weight)
+  page = both_versions(heard, weight)
   [title, snapped, searched, scores] =
     page.split_text("\n== ").list() else panic("expected two versions and their scores")
 
   var combined = List<Int>()
   for at, section in [snapped, searched] {
-    name = versions[at].name
+    name = ["old", "new"][at]
     expect section.starts_with("{name}: ")
     blocks = section.split_text("\n\n").list()
     bars = blocks[1..]
@@ -196,7 +220,8 @@ fn proofread(hits: [Hit], pulse: Pulse, meter: Meter, weight: Weight) {
     for index, bar in bars { tallies.push(listener.read_bar(index, bar)) }
     expect listener.unheard.is_empty()
 
-    // Each hit is on its nearest note, and halfway goes to the later.
+    // Each hit is on its nearest note, and halfway goes to the later. None belongs after the page.
+    listener.note_times.push(beats[bars.size * meter])
     for (time, written_time) in listener.pairs {
       expect listener.note_times.min_by(note => ((note - time).abs(), -note)) == written_time
     }
