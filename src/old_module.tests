@@ -45,3 +45,9 @@ test "hits snap to the nearest quarter of their beat, which mangles a triplet" {
   expect OldModule.snap([0, 200, 400, 590, 900], [0, 600, 1000]) == [0, 1, 3, 4, 7]
   expect OldModule.snap([74, 75, 599], [0, 600]) == [0, 1, 4]
 }
+
+test "a tap to check the pads, long before the playing, doesn't spoil the guess" {
+  groove = play("21212121", 750_000).map(time => time + 30_000_000)
+  expect OldModule.find_beats([0] + groove, none, 1).last_items(17)
+    == List.filled_by(17, beat => 30_000_000 + beat * 750_000)
+}
