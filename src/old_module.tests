@@ -8,8 +8,10 @@ fn play(bar: Str, beat_micros: Int) -> List<Int> {
   times
 }
 
+const grooves: List<Text> = ["21212121", "201201201201", "211211211211", "2111211121112111"]
+
 test "the beats of a rock groove, a shuffle, triplets and sixteenths are found" {
-  bar = each("21212121", "201201201201", "211211211211", "2111211121112111")
+  bar = each(grooves)
   beat_micros = each(800_000, 600_000, 480_000)
   expect OldModule.find_beats(play(bar, beat_micros), none, 1)
     == List.filled_by(17, beat => beat * beat_micros)
@@ -50,4 +52,20 @@ test "a tap to check the pads, long before the playing, doesn't spoil the guess"
   groove = play("21212121", 750_000).map(time => time + 30_000_000)
   expect OldModule.find_beats([0] + groove, none, 1).last_items(17)
     == List.filled_by(17, beat => 30_000_000 + beat * 750_000)
+}
+
+test "however stray taps and false starts are spaced out, the playing after them gets its beats" {
+  beat_micros = each(800_000, 600_000, 480_000)
+  groove = play(each(grooves), beat_micros)
+  false_start = groove.first_items(each(1, 3, 8))
+  pause = each(7_100_000, 9_700_000, 19_000_000, 3_600_000_001)
+  var times = List<Int>(), start = 0
+  for _ in 0..each(1, 4) {
+    times.append(false_start.map(time => start + time))
+    start = times[times.size - 1] + pause
+  }
+
+  times.append(groove.map(time => start + time))
+  expect OldModule.find_beats(times, none, 1).last_items(17)
+    == List.filled_by(17, beat => start + beat * beat_micros)
 }
