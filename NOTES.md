@@ -26,5 +26,6 @@
 - A hit goes to the note that starts nearest to it, even in the next bar. Halfway goes to the later.
 - Both versions have the same bars, up to the last in which either has a hit. The last hit is written
   as it would be if more followed, so starting a bar for it costs no more than leaving that bar silent.
+- The tempo is guessed from the first 20 seconds of playing, leaving out silences of over 4.8 seconds.
 - After more than eight beats of silence, the next hit is taken to be on a beat.
 - A bar shows only the pads that are played in it, sorted by name.

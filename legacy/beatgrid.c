@@ -9,7 +9,8 @@
 #define SLOWEST_GUESS 50
 #define FASTEST_GUESS 200
 #define USUAL_BPM 100
-#define TRIAL_LENGTH 20e6 /* The tempo is guessed from this much of the recording. */
+#define TRIAL_LENGTH 20e6 /* The tempo is guessed from this much playing, */
+#define PHRASE_GAP 4.8e6  /* leaving out silences longer than this: a bar of the slowest guess. */
 
 #define REACH 0.12       /* An onset is on the beat if it's within this part of a period. */
 #define PHASE_PULL 0.5   /* How far a beat moves toward its onset, */
@@ -80,15 +81,26 @@ static void advance(Tracker *tracker) {
                          tracker->first_period * MAX_DRIFT);
 }
 
-/* Taps along with the start of the recording, and returns the average support for a beat.
+static size_t end_of_phrase(const Onset *onsets, size_t count, size_t first) {
+  size_t end = first + 1;
+  while (end < count && onsets[end].time - onsets[end - 1].time <= PHRASE_GAP) end++;
+  return end;
+}
+
+/* Taps along with the first phrases, each afresh, and returns the average support for a beat.
    Onsets halfway between beats count a little, so that even notes are grouped in twos. */
 static double try_tempo(const Onset *onsets, size_t count, int bpm) {
-  Tracker tracker = start_tracker(onsets, count, bpm);
-  double end = fmin(onsets[count - 1].time, onsets[0].time + TRIAL_LENGTH), total = 0;
+  double time_left = TRIAL_LENGTH, total = 0;
   int beats = 0;
-  for (; tracker.beat + (1 - REACH) * tracker.period <= end; beats++) {
-    total += support(&tracker, 1) + 0.15 * support(&tracker, 0.5);
-    advance(&tracker);
+  for (size_t first = 0, end; first < count && time_left > 0; first = end) {
+    end = end_of_phrase(onsets, count, first);
+    Tracker tracker = start_tracker(onsets + first, end - first, bpm);
+    double length = fmin(onsets[end - 1].time - onsets[first].time, time_left);
+    for (; tracker.beat + (1 - REACH) * tracker.period <= onsets[first].time + length; beats++) {
+      total += support(&tracker, 1) + 0.15 * support(&tracker, 0.5);
+      advance(&tracker);
+    }
+    time_left -= length;
   }
   return beats ? total / beats : 0;
 }
