@@ -29,6 +29,31 @@ test "the beats follow a player who speeds up" {
   for index, time in times { expect (beats[index] - time).abs() < 10_000 }
 }
 
+// Plays each beat in equal parts, while the tempo changes evenly over 800 beats.
+fn ramp(first: Tempo, last: Tempo, parts: Int) -> List<Int> {
+  var times = List<Int>(), now = 0
+  for beat in 0..800 {
+    period = 800 * 60_000_000 / (first * (800 - beat) + last * beat)
+    for part in 0..parts { times.push(now + period * part / parts) }
+    now += period
+  }
+
+  times
+}
+
+// Each beat that was played is found, to within a fiftieth of its length.
+fn expect_followed(first: Tempo, last: Tempo, parts: Int) {
+  times = ramp(first, last, parts)
+  beats = OldModule.find_beats(times, first, 0)
+  expect beats.size >= 799
+  for beat in 1..799 {
+    played = times[beat * parts]
+    expect (beats[beat] - played).abs() < (played - times[(beat - 1) * parts]) / 50
+  }
+}
+
+test "the beats follow an exercise that slowly doubles its tempo" { expect_followed(60, 120, 2) }
+
 test "the first hit after a long pause is on a beat" {
   beats = OldModule.find_beats([0, 500_000, 1_000_000, 9_200_000, 9_700_000], 120, 1)
   expect beats.last_items(4) == [8_500_000, 9_200_000, 9_700_000, 10_200_000]
