@@ -54,6 +54,11 @@ fn expect_followed(first: Tempo, last: Tempo, parts: Int) {
 
 test "the beats follow an exercise that slowly doubles its tempo" { expect_followed(60, 120, 2) }
 
+test "they follow a slow change between tempos from 40 to 200" {
+  tempos: List<Tempo> = [40, 60, 100, 160, 200]
+  expect_followed(each(tempos), each(tempos), each(1..=4))
+}
+
 test "the first hit after a long pause is on a beat" {
   beats = OldModule.find_beats([0, 500_000, 1_000_000, 9_200_000, 9_700_000], 120, 1)
   expect beats.last_items(4) == [8_500_000, 9_200_000, 9_700_000, 10_200_000]
