@@ -27,5 +27,6 @@
 - Both versions have the same bars, up to the last in which either has a hit. The last hit is written
   as it would be if more followed, so starting a bar for it costs no more than leaving that bar silent.
 - The tempo is guessed from the first 20 seconds of playing, leaving out silences of over 4.8 seconds.
+- A tempo that changes slowly is followed between 15 and 500 beats a minute.
 - After more than eight beats of silence, the next hit is taken to be on a beat.
 - A bar shows only the pads that are played in it, sorted by name.

@@ -6,6 +6,9 @@
 #define MINUTE 60e6
 #define TOGETHER 35000 /* Hits this close are heard as one onset. */
 
+#define SLOWEST_BPM 15 /* A tempo is followed anywhere in this range. */
+#define FASTEST_BPM 500
+
 #define SLOWEST_GUESS 50
 #define FASTEST_GUESS 200
 #define USUAL_BPM 100
@@ -15,7 +18,6 @@
 #define REACH 0.12       /* An onset is on the beat if it's within this part of a period. */
 #define PHASE_PULL 0.5   /* How far a beat moves toward its onset, */
 #define PERIOD_PULL 0.15 /* and how far the period follows. */
-#define MAX_DRIFT 1.5    /* The period stays within this factor of the first. */
 #define LONG_PAUSE 8     /* After this many silent beats, the player is starting afresh. */
 
 typedef struct { double time, strength; } Onset;
@@ -25,7 +27,7 @@ typedef struct {
   const Onset *onsets;
   size_t count;
   size_t next; /* The first onset that a later beat could reach. It's never 0. */
-  double beat, period, first_period;
+  double beat, period;
 } Tracker;
 
 static size_t gather_onsets(const int64_t *hits, size_t hit_count, Onset *onsets) {
@@ -39,7 +41,7 @@ static size_t gather_onsets(const int64_t *hits, size_t hit_count, Onset *onsets
 }
 
 static Tracker start_tracker(const Onset *onsets, size_t count, int bpm) {
-  return (Tracker){onsets, count, 1, onsets[0].time, MINUTE / bpm, MINUTE / bpm};
+  return (Tracker){onsets, count, 1, onsets[0].time, MINUTE / bpm};
 }
 
 /* Returns the onset nearest to `time`, or NULL if there's none within `reach`. */
@@ -77,8 +79,8 @@ static void advance(Tracker *tracker) {
   if (!onset) return;
   double lateness = onset->time - tracker->beat;
   tracker->beat += PHASE_PULL * lateness;
-  tracker->period = fmin(fmax(period + PERIOD_PULL * lateness, tracker->first_period / MAX_DRIFT),
-                         tracker->first_period * MAX_DRIFT);
+  tracker->period =
+      fmin(fmax(period + PERIOD_PULL * lateness, MINUTE / FASTEST_BPM), MINUTE / SLOWEST_BPM);
 }
 
 static size_t end_of_phrase(const Onset *onsets, size_t count, size_t first) {
