@@ -99,3 +99,7 @@ test "however stray taps and false starts are spaced out, the playing after them
   expect OldModule.find_beats(times, none, 1).last_items(17)
     == List.filled_by(17, beat => start + beat * beat_micros)
 }
+
+test "a hit that ends a long pause just halfway between two beats is on a beat" {
+  expect OldModule.find_beats([0, 7_000_000], 90, 1).has(7_000_000)
+}
