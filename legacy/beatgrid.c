@@ -61,16 +61,20 @@ static double support(const Tracker *tracker, double part) {
   return onset ? onset->strength * (1 - 0.5 * fabs(onset->time - time) / reach) : 0;
 }
 
+/* Whether the onset is nearer to the current beat than to the next. */
+static int is_due(const Tracker *tracker, const Onset *onset) {
+  return onset->time < tracker->beat + tracker->period / 2;
+}
+
 static void advance(Tracker *tracker) {
   double period = tracker->period;
-  tracker->beat += period;
-  while (tracker->next < tracker->count &&
-         tracker->onsets[tracker->next].time < tracker->beat - period / 2)
+  while (tracker->next < tracker->count && is_due(tracker, &tracker->onsets[tracker->next]))
     tracker->next++;
+  tracker->beat += period;
   if (tracker->next == tracker->count) return;
 
   const Onset *next = &tracker->onsets[tracker->next];
-  if (next->time - next[-1].time > LONG_PAUSE * period && next->time < tracker->beat + period / 2) {
+  if (next->time - next[-1].time > LONG_PAUSE * period && is_due(tracker, next)) {
     tracker->beat = next->time;
     return;
   }
