@@ -47,3 +47,7 @@ test "every line gives one hit, in order of time, even a repeated line" (lines: 
     Hit { time: Int(seconds - played[0].0) * 1_000_000, pad: pad.name }
   })
 }
+
+test "a comment doesn't swallow the hits after a lone carriage return" {
+  expect parse("0 kick # take one\r0.6 snare\r1.2 kick\r") fails BadLine { number: 1, .. }
+}
