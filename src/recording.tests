@@ -51,3 +51,27 @@ test "every line gives one hit, in order of time, even a repeated line" (lines: 
 test "a comment doesn't swallow the hits after a lone carriage return" {
   expect parse("0 kick # take one\r0.6 snare\r1.2 kick\r") fails BadLine { number: 1, .. }
 }
+
+// What an editor may show as the end of a line.
+table Ending   | text: Str {
+  lf           | "\n"
+  cr_lf        | "\r\n"
+  cr_cr_lf     | "\r\r\n"
+  cr           | "\r"
+  vertical_tab | "\u{b}"
+  form_feed    | "\u{c}"
+  next_line    | "\u{85}"
+  line         | "\u{2028}"
+  paragraph    | "\u{2029}"
+}
+
+test "however the lines end, every hit is read or the recording is refused" {
+  lines = List.filled_by(2, _ => (each("0 kick", "0 kick # loud", "# a note"), each(Ending.all)))
+  text = lines.map(((line, ending)) => "{line}{ending.text}").join("") + "1 snare"
+  hits = parse(text) catch _ {
+    expect lines.any(((_, ending)) => not ending.text.ends_with("\n"))
+    return
+  }
+
+  expect hits.size == text.count("kick") + 1
+}
