@@ -17,6 +17,7 @@
 
 ## Other rules
 - Lines may come in any order. Times may start anywhere, and are rounded to a microsecond.
+- Lines end with LF or CR LF. A line with another kind of line break inside it is a bad line.
 - A repeated line is a second hit. Pads' names are compared exactly, so `Snare` isn't `snare`.
 - A recording with no hits, or with a bad line, is refused, and no notation is printed.
 - A recording may last 24 hours at most, since silent bars are written too.

@@ -12,6 +12,7 @@ pub table Problem | message: Str {
   not_a_hit       | "expected a time in seconds and a pad, such as `1.250 snare`"
   bad_time        | "the time isn't a usable number of seconds"
   bad_pad         | "the pad's name has a control character"
+  bad_line_end    | "lines have to end with LF or CR LF"
   too_late        | "this hit is more than 24 hours after the first"
 }
 
@@ -40,6 +41,7 @@ pub fn parse(text: Str) -> List<Hit> {
       entries.count(entry => entry.pad == pad) == lines[..index].count(done => is_hit_on(done, pad))
     }
 
+    if has_line_break(line.trim()) { fail BadLine { number: index + 1, problem: :bad_line_end } }
     words = words_before_comment(line)
     if not words.is_empty() { entries.push(parse_entry(words, index + 1)) }
   }
@@ -60,6 +62,11 @@ fn since_first(entries: [Entry]) -> List<Hit> {
 
 spec fn is_hit_on(line: Str, pad: Str) -> Bool {
   line.word_list() is [time, name, ..] and not time.starts_with("#") and name == pad.bytes
+}
+
+// An editor may start a new line at any of these, and a comment would hide the hit on it.
+fn has_line_break(line: Str) -> Bool {
+  line.chars.any(char => char is '\r' | '\u{b}' | '\u{c}' | '\u{85}' | '\u{2028}' | '\u{2029}')
 }
 
 // Only a # that begins a word starts a comment, so that tom#1 and tom#2 are different pads.

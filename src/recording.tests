@@ -49,7 +49,10 @@ test "every line gives one hit, in order of time, even a repeated line" (lines: 
 }
 
 test "a comment doesn't swallow the hits after a lone carriage return" {
-  expect parse("0 kick # take one\r0.6 snare\r1.2 kick\r") fails BadLine { number: 1, .. }
+  expect parse("0 kick # take one\r0.6 snare\r1.2 kick\r") fails BadLine {
+    number: 1,
+    problem: :bad_line_end,
+  }
 }
 
 // What an editor may show as the end of a line.
