@@ -55,12 +55,7 @@ pub fn Performance.new(take hits: List<Hit>, meter: Meter, tempo: Tempo?) -> Per
   }
 
   bar_count = closing_beat.ceil_div(meter) + 1
-
-  // The spare bar starts on a beat, which is no earlier than the closing one.
-  spec spare_beat = (bar_count - 1) * meter
-  prove closing_beat <= spare_beat < beats.size
-  prove exact_time_among(beats, spare_beat * beat_ticks) == beats[spare_beat]
-  prove every hit in hits { hit.time < beats[closing_beat] }
+  proof bar_line_is_no_earlier(beats, closing_beat, bar_count - 1, meter)
   Performance { hits, meter, bar_count, slots, beats }
 }
 
@@ -133,6 +128,15 @@ pub proof fn spare_bar_follows_hits(heard: Performance, tick: Int) {
   claim every hit in heard.hits { hit.time < heard.exact_time_at(tick) }
 
   later_tick_is_no_earlier(heard, (heard.bar_count - 1) * heard.bar_ticks(), tick)
+}
+
+proof fn bar_line_is_no_earlier(beats: [Int], beat: Int, bar: Int, meter: Meter) {
+  require beats.is_sorted() and 0 <= beat <= bar * meter < beats.size
+  claim beats[beat] <= exact_time_among(beats, bar * (meter * beat_ticks))
+
+  prove bar * (meter * beat_ticks) / beat_ticks == bar * meter
+
+  falls_in_its_beat(beats, bar * (meter * beat_ticks))
 }
 
 proof fn falls_in_its_beat(beats: [Int], tick: Int) {
