@@ -133,10 +133,6 @@ pub proof fn spare_bar_follows_hits(heard: Performance, tick: Int) {
 proof fn bar_line_is_no_earlier(beats: [Int], beat: Int, bar: Int, meter: Meter) {
   require beats.is_sorted() and 0 <= beat <= bar * meter < beats.size
   claim beats[beat] <= exact_time_among(beats, bar * (meter * beat_ticks))
-
-  prove bar * (meter * beat_ticks) / beat_ticks == bar * meter
-
-  falls_in_its_beat(beats, bar * (meter * beat_ticks))
 }
 
 proof fn falls_in_its_beat(beats: [Int], tick: Int) {
