@@ -6,7 +6,18 @@
   round as that header says? Rule 5 needs that, so a run is refused if a hit isn't snapped to its
   nearest quarter of a beat, or from halfway to the later one.
 - **Where does a bar begin?** The spec doesn't say, so the first hit is beat one of bar one. A
-  recording that starts with a pickup gets its bar lines in the wrong places.
+  recording that starts with a pickup gets its bar lines in the wrong places, as does one with a tap
+  to check the pads. If the pickup is off the beat, so is every hit after it. An option could say
+  where the first hit falls.
+- **Is a long pause a rest, or a fresh start?** Today it's partly each. After more than eight beats,
+  the next hit is taken to be on a beat, so coming back in on an "and" shifts all that follows by half
+  a beat. But the tempo and the bar count carry on, so straight eighths at 120, after an exercise at
+  80, come out as triplets. A rest would keep the beat. A fresh start would guess the tempo again and
+  begin a bar.
+- **May a hit be written on a note that isn't its nearest?** Today it never is. So a flam sometimes
+  gets a triplet, where moving one stroke to the next plain note would score a little better. Snare
+  hits at 0, 0.111, 0.191, 0.521, 0.539 and 0.75, with `--bpm 160 --meter 2`, score 235.3 with a
+  triplet, and could score 229.6 without. Allowing that would write some flams as two notes.
 
 ## Rules that must always hold
 1. Every hit that I played is written exactly once, in both versions.

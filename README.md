@@ -11,12 +11,13 @@ Building needs a C compiler. Keep the folder tmp/main.foreign beside the program
     tmp/main samples/fill.txt
     printf '0 snare\n0.2 snare\n0.4 snare\n0.6 kick\n' | tmp/main --bpm 100 --meter 2
 
-Each line of a recording is a time in seconds and a one-word name for the pad. `#` starts a comment.
+Each line of a recording is a time in seconds and a one-word name for the pad. A word that begins
+with `#` starts a comment, so `tom#2` is a pad, but `tom #2` is just `tom`.
 
 | Option | Default | Meaning |
 |-|-|-|
 | `--meter BEATS` | 4 | Quarter-note beats in a bar. The first hit is beat one. |
-| `--bpm TEMPO` | guessed | The tempo at the start, which is then followed as it drifts. The guess leans toward 100, so give this if you play fast, syncopate heavily or tap evenly on one pad. |
+| `--bpm TEMPO` | guessed | The tempo at the start, to within about 8%, which is then followed as it drifts. The guess leans toward 100, so give this if you play slower than about 70 or faster than about 120, syncopate heavily or tap evenly on one pad. |
 | `--clutter MS` | 10 | How many milliseconds of error are as bad as a point of clutter. Raise it for plainer notation. |
 
 It exits with 1 for a recording that it can't use, and 2 for a bad option or a failed read or write.
@@ -78,7 +79,7 @@ Nothing is proved of the C module in legacy/, which runs in a sandbox. A run is 
 beats rise and cover the recording, and it snapped every hit, in order, to the nearest quarter of a beat.
 
 ## What's only tested
-- Reading the options, the file and each line's time, and refusing bad ones.
+- Reading the options, the file, its line endings and each line's time, and refusing bad ones.
 - Printing. A test reads whole pages back, on steady, uneven and found beats. From the text, it checks
   the lengths, brackets, beat row, rest marks and hits, and works out every printed score.
 - That a beat's parts are evenly spaced in time, and that each hit is printed on its nearest note.
