@@ -141,3 +141,58 @@ test "bad input is reported, and nothing is printed" with scenarios {
     }
   })
 }
+
+// A page whose two versions are the same, with no error and no triplet.
+fn plain_page(title: Str, clutter: Int, bars: Str) -> Text {
+  scores = "    0.0{"{clutter}".pad_start(9)}         0{"{10 * clutter}.0".pad_start(7)}"
+  """
+    {title}
+
+    == old: snapped to quarters of a beat ==
+
+    {bars}
+
+    == new: divided into twos and threes ==
+
+    {bars}
+
+    == score: error in ms + 10 * clutter, and lower is better ==
+
+         error  clutter  triplets  score
+    old{scores}
+    new{scores}
+
+    """
+}
+
+fn line(micros: Int, pad: Str) -> Text {
+  "{micros / 1_000_000}.{(micros % 1_000_000).zero_pad(6)} {pad}\n"
+}
+
+test "an exercise after a break is written at its own tempo, from beat one" with scenarios {
+  slow = List.filled_by(17, eighth => line(eighth * 375_000, "pad"))
+  fast = List.filled_by(17, eighth => line(16_300_000 + eighth * 250_000, "pad"))
+  eighths = """
+    bar 1, score 160.0
+    beat    1     2     3     4
+    length  8  8  8  8  8  8  8  8
+    pad     x  x  x  x  x  x  x  x
+
+    bar 2, score 160.0
+    beat    1     2     3     4
+    length  8  8  8  8  8  8  8  8
+    pad     x  x  x  x  x  x  x  x
+
+    bar 3, score 20.0
+    beat    1
+    length  1
+    pad     x
+    """
+
+  first = plain_page("17 hits in 3 bars of 4/4, at about 80 beats a minute", 34, eighths)
+  second = plain_page("17 hits in 3 bars of 4/4, at about 120 beats a minute", 34, eighths)
+  with_tool(() => {
+    expect run_command("", input: (slow + fast).join(""))
+      == CommandResult { stdout: "=== take 1 of 2 ===\n\n{first}\n=== take 2 of 2 ===\n\n{second}" }
+  })
+}
