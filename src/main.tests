@@ -1,4 +1,5 @@
 import server/scenarios { CommandResult, run_command }
+import ./helpers { Pad, SmallMeter, SmallWeight }
 
 const triplet = "0 snare\n0.2 snare\n0.4 snare\n0.6 snare\n0.6 kick\n"
 
@@ -194,5 +195,51 @@ test "an exercise after a break is written at its own tempo, from beat one" with
   with_tool(() => {
     expect run_command("", input: (slow + fast).join(""))
       == CommandResult { stdout: "=== take 1 of 2 ===\n\n{first}\n=== take 2 of 2 ===\n\n{second}" }
+  })
+}
+
+// The silence before a hit, in microseconds.
+type Silence = short(ShortSilence) | rest(RestSilence) | between_takes(BreakSilence)
+type ShortSilence = Int where 0 <= it <= 700_000
+type RestSilence = Int where 700_000 < it <= 10_000_000
+type BreakSilence = Int where 10_000_000 < it <= 60_000_000
+type Session = List<(Silence, Pad)> where it.size <= 16
+
+test "each take gets the page that it would get alone, whatever is played in the others" (
+  session: Session,
+  meter: SmallMeter,
+  tempo: Tempo?,
+  weight: SmallWeight,
+) with scenarios {
+  // Each take is also recorded by itself, on a clock that starts with it.
+  var whole = line(0, "kick"), alone: List<Text> = [line(0, "kick")], now = 0, start = 0
+  for (silence, pad) in session {
+    match silence {
+      :short(micros) => now += micros
+      :rest(micros) => now += micros
+      :between_takes(micros) => {
+        now += micros
+        start = now
+        alone.push("")
+      }
+    }
+
+    whole.add(line(now, pad.name))
+    alone[alone.size - 1].add(line(now - start, pad.name))
+  }
+
+  var options = "--meter {meter} --clutter {weight}"
+  if tempo is some(bpm) { options.add(" --bpm {bpm}") }
+
+  with_tool(() => {
+    var pages = List<Text>()
+    for index, input in alone {
+      page = run_command(options, input: input).stdout
+      expect page.starts_with("{input.lines().size.with_noun("hit", "hits")} in ")
+      heading = if alone.size > 1 { "=== take {index + 1} of {alone.size} ===\n\n" } else { "" }
+      pages.push(heading + page)
+    }
+
+    expect run_command(options, input: whole) == CommandResult { stdout: pages.join("\n") }
   })
 }
