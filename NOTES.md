@@ -9,36 +9,32 @@
   recording that starts with a pickup gets its bar lines in the wrong places, as does one with a tap
   to check the pads. If the pickup is off the beat, so is every hit after it. An option could say
   where the first hit falls.
-- **Is a long pause a rest, or a fresh start?** Today it's partly each. After more than eight beats,
-  the next hit is taken to be on a beat, so coming back in on an "and" shifts all that follows by half
-  a beat. But the tempo and the bar count carry on, so straight eighths at 120, after an exercise at
-  80, come out as triplets. A rest would keep the beat. A fresh start would guess the tempo again and
-  begin a bar.
 - **May a hit be written on a note that isn't its nearest?** Today it never is. So a flam sometimes
   gets a triplet, where moving one stroke to the next plain note would score a little better. Snare
   hits at 0, 0.111, 0.191, 0.521, 0.539 and 0.75, with `--bpm 160 --meter 2`, score 235.3 with a
   triplet, and could score 229.6 without. Allowing that would write some flams as two notes.
 
 ## Rules that must always hold
-1. Every hit that I played is written exactly once, in both versions.
+1. Every hit that I played is in exactly one take, and is written exactly once in both of its versions.
 2. My hits on one pad are written in the order that I played them.
 3. The written lengths in each bar add up to exactly one bar.
 4. I only see a triplet where it improves the combined score. A tie goes to fewer triplets.
 5. Both versions use the same beats and the same measure, and the new one never scores worse.
+6. What I play in one take never changes another take's page.
 
 ## Other rules
-- Lines may come in any order. Times may start anywhere, and are rounded to a microsecond.
+- Lines may come in any order. Times may start anywhere, and are rounded to a microsecond before
+  silences are measured.
 - Lines end with LF or CR LF. A line with another kind of line break inside it is a bad line.
 - A repeated line is a second hit. Pads' names are compared exactly, so `Snare` isn't `snare`.
-- A recording with no hits, or with a bad line, is refused, and no notation is printed.
-- A recording may last 24 hours at most, since silent bars are written too.
+- A recording with no hits, or with a bad line, is refused. A refusal prints no notation for any take.
+- A recording may last 24 hours at most, including its breaks.
 - Division starts from the fewest whole, half and quarter notes that fill the bar, longest first. So
   three beats are 2 + 1 and not a triplet, and a triplet never crosses those groups or a bar line.
 - There are no dots or ties, and no note is shorter than a 64th.
 - A hit goes to the note that starts nearest to it, even in the next bar. Halfway goes to the later.
 - Both versions have the same bars, up to the last in which either has a hit. The last hit is written
   as it would be if more followed, so starting a bar for it costs no more than leaving that bar silent.
-- The tempo is guessed from the first 20 seconds of playing, leaving out silences of over 4.8 seconds.
+- A take's tempo is guessed from its first 20 seconds of playing, leaving out silences of over 4.8 seconds.
 - A tempo that changes slowly is followed between 15 and 500 beats a minute.
-- After more than eight beats of silence, the next hit is taken to be on a beat.
 - A bar shows only the pads that are played in it, sorted by name.

@@ -6,11 +6,12 @@ import ./fixed_grid
 import ./notation { Notation }
 import ./old_module { Tempo }
 import ./performance { Performance }
-import ./recording
+import ./recording { Hit }
 import ./score { Weight, total_cost }
 import ./search
-import ./sheet { Version }
+import ./sheet { Page, Version }
 import ./span { Meter }
+import ./takes
 
 // Writes drum hits as notation. Each line of FILE or standard input is a hit, such as
 // `1.250 snare`.
@@ -34,30 +35,36 @@ fn read_input(file: cli.FileOrDash?) -> Text {
 type NotText {}
 
 fn run(options: Options) {
-  // The page is made from the hits that were read, under the options that were given.
-  claim before sheet.text(shown, _, weight) {
+  // There's a page for each take of the hits that were read, under the options that were given.
+  claim before sheet.text(pages, weight) {
     last recording.parse returned played
-      and shown.hits == played
-      and shown.meter == options.meter
+      and takes.are_takes_of(pages.map(page => page.heard.hits), played)
       and weight == options.weight
+      and every page in pages { page.heard.meter == options.meter }
   }
 
-  // Both of its versions have every hit and the same bars, and nothing beats the second.
-  claim before sheet.text(shown, printed, weight) {
-    printed is [snapped, found]
-      and is_all_of(snapped.written, shown)
-      and is_all_of(found.written, shown)
-      and search.is_best(shown, weight, found.written)
-      and total_cost(shown, weight, found.written.all_notes()).combined
-        <= total_cost(shown, weight, snapped.written.all_notes()).combined
+  claim before sheet.text(pages, weight) {
+    every page in pages { is_well_written(page, weight) }
   }
 
-  claim before io.write_stdout(bytes) { last sheet.text returned page and bytes == page.bytes }
+  claim before io.write_stdout(bytes) { last sheet.text returned text and bytes == text.bytes }
   claim if succeeds { io.write_stdout returned _ }
 
   hits = recording.parse(read_input(options.file))
+  pages = takes.split(hits).map(played => write_page(played, options))
+  io.write_stdout(sheet.text(pages, options.weight))
+}
+
+// It's given just one take's hits, so that no other take can change the page.
+fn write_page(hits: [Hit], options: Options) -> Page {
+  claim if succeeds {
+    result.heard.hits == hits and result.heard.meter == options.meter
+  }
+
+  claim if succeeds { is_well_written(result, options.weight) }
+
   heard = Performance(hits, options.meter, options.tempo)
-  versions = [
+  versions: List<Version> = [
     Version {
       name: "old",
       method: "snapped to quarters of a beat",
@@ -70,7 +77,17 @@ fn run(options: Options) {
     },
   ]
 
-  io.write_stdout(sheet.text(heard, versions, options.weight))
+  Page { heard, versions }
+}
+
+// Both of its versions have every hit and the same bars, and nothing beats the second.
+spec fn is_well_written(page: Page, weight: Weight) -> Bool {
+  page.versions is [snapped, found]
+    and is_all_of(snapped.written, page.heard)
+    and is_all_of(found.written, page.heard)
+    and search.is_best(page.heard, weight, found.written)
+    and total_cost(page.heard, weight, found.written.all_notes()).combined
+      <= total_cost(page.heard, weight, snapped.written.all_notes()).combined
 }
 
 spec fn is_all_of(written: Notation, heard: Performance) -> Bool {

@@ -243,3 +243,58 @@ test "each take gets the page that it would get alone, whatever is played in the
     expect run_command(options, input: whole) == CommandResult { stdout: pages.join("\n") }
   })
 }
+
+test "a silence of exactly 10 seconds is a rest, and a microsecond more is a break" with scenarios {
+  first = plain_page("2 hits in 3 bars of 10/4, at about 120 beats a minute", 18, """
+    bar 1, score 60.0
+    beat    1  5   9
+    length  1  1r  2r
+    kick    x  .   .
+
+    bar 2, score 60.0
+    beat    1   5   9
+    length  1r  1r  2r
+
+    bar 3, score 60.0
+    beat    1  5   9
+    length  1  1r  2r
+    kick    x  .   .
+    """)
+  second = plain_page("3 hits in 1 bar of 10/4, at about 120 beats a minute", 10, """
+    bar 1, score 100.0
+    beat    1  2  3   5   9
+    length  4  4  2r  1r  2r
+    kick    x  .  .   .   .
+    snare   x  x  .   .   .
+    """)
+  with_tool(() => {
+    input = "20.000001 snare\n0 kick\n10 kick\n20.500001 snare\n20.000001 kick\n"
+    expect run_command("--bpm 120 --meter 10", input: input)
+      == CommandResult { stdout: "=== take 1 of 2 ===\n\n{first}\n=== take 2 of 2 ===\n\n{second}" }
+  })
+}
+
+test "a silence is measured between times that have been rounded" with scenarios {
+  with_tool(() => {
+    expect run_command("", input: "-0.0000004 a\n10.0000004 a").stdout.starts_with("2 hits")
+    expect run_command("", input: "0.0000004 a\n10.0000006 a").stdout.starts_with("=== take 1 of 2")
+  })
+}
+
+test "a refusal in a later take prints nothing of the earlier ones" with scenarios {
+  with_tool(() => {
+    expect run_command("", input: "0 kick\n0.6 snare\n30 kick\nsoon snare\n")
+      == refusal(1, "line 4: the time isn't a usable number of seconds")
+    expect run_command("", input: "0 kick\n50000 kick\n86400.000001 kick\n")
+      == refusal(1, "line 3: this hit is more than 24 hours after the first")
+  })
+}
+
+test "nor does one for the C module's answer" with scenarios {
+  with_tool(() => {
+    old_module.OldModule.snap.answer_next([0])
+    old_module.OldModule.snap.answer_next([1])
+    expect run_command("", input: "0 kick\n30 kick\n")
+      == refusal(1, "the C module lost, reordered or misplaced a hit")
+  })
+}

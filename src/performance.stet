@@ -1,4 +1,4 @@
-// A recording, with what the old module makes of it. The module's answers are checked here, so that
+// One take, with what the old module makes of it. The module's answers are checked here, so that
 // the rest of the program can rely on them.
 import ./old_module { OldModule, Tempo }
 import ./recording { Hit, HitTime }
@@ -42,9 +42,8 @@ pub fn Performance.new(take hits: List<Hit>, meter: Meter, tempo: Tempo?) -> Per
   times: List<Int> = hits.map(hit => hit.time)
 
   // These beats finish the last hit's bar, and the spare one after it.
-  beats = OldModule.find_beats(times, tempo, 2 * meter)
+  beats = found_beats(times, tempo, 2 * meter)
   closing_beat = beats.size - 2 * meter
-  if not are_usable(beats, closing_beat, times) { fail Problem.bad_beats }
 
   slots = OldModule.snap(times, beats)
   if slots.size != hits.size
@@ -57,6 +56,17 @@ pub fn Performance.new(take hits: List<Hit>, meter: Meter, tempo: Tempo?) -> Per
   bar_count = closing_beat.ceil_div(meter) + 1
   proof bar_line_is_no_earlier(beats, closing_beat, bar_count - 1, meter)
   Performance { hits, meter, bar_count, slots, beats }
+}
+
+// The module's rounding depends on how large the times are, so its clock starts at the first of
+// them. Then the beats don't depend on what came earlier in the recording.
+fn found_beats(times: [Int], tempo: Tempo?, spare_beats: Size) -> List<Int> {
+  start = times[0]
+  elapsed = times.map(time => time - start)
+  beats = OldModule.find_beats(elapsed, tempo, spare_beats)
+  if not are_usable(beats, beats.size - spare_beats, elapsed) { fail Problem.bad_beats }
+
+  beats.map(beat => start + beat)
 }
 
 // The beats have to rise from the first hit, and the closing one has to follow the last hit.

@@ -79,3 +79,9 @@ test "they also pass at any microsecond, among flams, rolls and silences" (
 
   expect Performance(hits, meter, tempo) succeeds
 }
+
+test "the C module is asked the same, however late in the recording a take starts" {
+  heard = Performance(taps([80_000_000, 80_000_500]), 1, 120)
+  expect OldModule.find_beats.calls[0].args.times == [0, 500_000]
+  expect heard.time_at(0) == 80_000_000_000 and heard.slots == [0, 4]
+}

@@ -1,9 +1,9 @@
 // Reads a recording, which has a line such as `1.250 snare` for each hit.
 
-// Silent bars are written too, so without a limit one mistyped time could ask for billions of them.
+// This limits the whole recording, and not each take.
 const max_micros = 24 * 60 * 60 * 1_000_000
 
-// Microseconds since the first hit.
+// Microseconds since the recording's first hit.
 pub type HitTime = Int where 0 <= it <= max_micros
 
 pub data Hit { time: HitTime, pad: Text }

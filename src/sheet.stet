@@ -7,8 +7,23 @@ import ./span { Meter, beat_ticks }
 
 pub data Version { name: Text, method: Text, written: Notation }
 
+// One take, and the ways that it's written.
+pub data Page { heard: Performance, versions: List<Version> }
+
+// Returns each page in turn, under a heading if there are several.
+pub fn text(pages: [Page], weight: Weight) -> Text {
+  var out = ""
+  for index, page in pages {
+    if index > 0 { out.add("\n") }
+    if pages.size > 1 { out.add("=== take {index + 1} of {pages.size} ===\n\n") }
+    out.add(page_text(page.heard, page.versions, weight))
+  }
+
+  out
+}
+
 // Returns each version in turn, and then a table of their scores.
-pub fn text(heard: Performance, versions: [Version], weight: Weight) -> Text {
+fn page_text(heard: Performance, versions: [Version], weight: Weight) -> Text {
   bar_count = shown_bar_count(versions)
   var out = "{summary(heard, bar_count)}\n\n"
   for version in versions {
@@ -30,7 +45,7 @@ fn shown_bar_count(versions: [Version]) -> Size {
 }
 
 fn summary(heard: Performance, bar_count: Size) -> Text {
-  minutes = F64(heard.time_at(bar_count * heard.bar_ticks())) / 60_000_000.0
+  minutes = F64(heard.time_at(bar_count * heard.bar_ticks()) - heard.time_at(0)) / 60_000_000.0
   tempo = F64(bar_count * heard.meter) / minutes
   hits = heard.hits.size.with_noun("hit", "hits")
   bars = bar_count.with_noun("bar", "bars")

@@ -41,7 +41,7 @@ fn both_versions(heard: Performance, weight: Weight) -> Text {
     Version { name: "old", method: "any", written: fixed_grid.write(heard) },
     Version { name: "new", method: "any", written: search.write(heard, weight) },
   ]
-  text(heard, versions, weight)
+  page_text(heard, versions, weight)
 }
 
 test "a last bar that only one version needs is a rest in the other" {

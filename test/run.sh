@@ -24,7 +24,14 @@ test "$(tr -s ' ' < out | grep -cxF 'length 8 8 8 8 3[8 8 8] 16 16 16 16')" = 15
 "$PROGRAM" hour.txt 2> err | head -n 1 > /dev/null
 test ! -s err
 
-# This is the most bars that the limits allow.
-printf '0 kick\n86400 kick\n' | "$PROGRAM" --bpm 400 --meter 1 > out
+# One take lasts the whole day, at the fastest tempo and with the shortest bars.
+awk 'BEGIN { for (i = 0; i <= 9000; i++) printf "%.1f kick\n", 9.6 * i }' > day.txt
+"$PROGRAM" --bpm 400 --meter 1 day.txt > out
 test "$(grep -c '^bar ' out)" = $((2 * 576001))
-test "$(grep -c '^kick' out)" = 4
+test "$(grep -c '^kick' out)" = $((2 * 9001))
+
+# This is the most takes that the limits allow.
+awk 'BEGIN { for (i = 0; i < 8640; i++) printf "%.6f kick\n", 10.000001 * i }' > takes.txt
+"$PROGRAM" takes.txt > out
+test "$(grep -c '^=== take [0-9]* of 8640 ===$' out)" = 8640
+test "$(grep -cx '1 hit in 1 bar of 4/4, at about 100 beats a minute' out)" = 8640
