@@ -1,24 +1,15 @@
 # Notes
 
 ## Open questions
-- **Where is the old C module?** None came with the spec, so legacy/ has one that was written from
-  its description. The real one can replace it behind the two functions of legacy/beatgrid.h. Does it
-  round as that header says? Rule 5 needs that, so a run is refused if a hit isn't snapped to its
-  nearest quarter of a beat, or from halfway to the later one.
-- **Where does a bar begin?** The spec doesn't say, so the first hit is beat one of bar one. A
-  recording that starts with a pickup gets its bar lines in the wrong places, as does one with a tap
-  to check the pads. If the pickup is off the beat, so is every hit after it. An option could say
-  where the first hit falls.
-- **May a hit be written on a note that isn't its nearest?** Today it never is. So a flam sometimes
-  gets a triplet, where moving one stroke to the next plain note would score a little better. Snare
-  hits at 0, 0.111, 0.191, 0.521, 0.539 and 0.75, with `--bpm 160 --meter 2`, score 235.3 with a
-  triplet, and could score 229.6 without. Allowing that would write some flams as two notes.
+None.
 
 ## Rules that must always hold
-1. Every hit that I played is in exactly one take, and is written exactly once in both of its versions.
+1. Every hit that I played is in exactly one take, and is written exactly once in both of its
+   versions, pickup or not.
 2. My hits on one pad are written in the order that I played them.
-3. The written lengths in each bar add up to exactly one bar.
-4. I only see a triplet where it improves the combined score. A tie goes to fewer triplets.
+3. The written lengths in each bar, even a pickup's, add up to exactly one bar.
+4. I only see a triplet where it improves the combined score, among the pages that put each hit on
+   its nearest note. A tie goes to fewer triplets.
 5. Both versions use the same beats and the same measure, and the new one never scores worse.
 6. What I play in one take never changes another take's page.
 
@@ -32,9 +23,19 @@
 - Division starts from the fewest whole, half and quarter notes that fill the bar, longest first. So
   three beats are 2 + 1 and not a triplet, and a triplet never crosses those groups or a bar line.
 - There are no dots or ties, and no note is shorter than a 64th.
-- A hit goes to the note that starts nearest to it, even in the next bar. Halfway goes to the later.
+- A hit always goes to the note that starts nearest to it, even in the next bar, and even if splitting
+  a flam would score better. Halfway goes to the later.
+- The C module in legacy/ is the old module, and there's no other. It snaps a hit to its nearest
+  quarter of a beat, and from halfway to the later one. A run with any other rounding is refused.
+- Pickup hits are counted in time order, and hits at the same instant each count. From the next hit
+  on, the beats are those that the C module finds for the take without its pickup hits.
+- Earlier beats are as long as the first that was found. The fewest whole bars of them are added that
+  reach back to the take's first hit, which is none if that's at the same instant as beat one.
+- Pickup hits are written and scored like any others, so they may land on the downbeat. The added bars
+  are printed even if that leaves them silent, and count in the page's bars and tempo.
 - Both versions have the same bars, up to the last in which either has a hit. The last hit is written
   as it would be if more followed, so starting a bar for it costs no more than leaving that bar silent.
-- A take's tempo is guessed from its first 20 seconds of playing, leaving out silences of over 4.8 seconds.
+- A take's tempo is guessed from its first 20 seconds of playing, leaving out its pickup and any
+  silence of over 4.8 seconds.
 - A tempo that changes slowly is followed between 15 and 500 beats a minute.
 - A bar shows only the pads that are played in it, sorted by name.
