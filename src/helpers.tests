@@ -1,7 +1,7 @@
 import random
 import ./notation { Notation }
 import ./old_module { OldModule }
-import ./performance { Performance }
+import ./performance { Performance, Pickup }
 import ./recording { Hit }
 import ./span { Meter }
 
@@ -11,9 +11,14 @@ pub fn taps(times: [Int]) -> List<Hit> {
 }
 
 // Hears the hits against these beats, in place of those that the C module would find.
-pub fn on_beats(take hits: List<Hit>, take beats: List<Int>, meter: Meter) -> Performance {
+pub fn on_beats(
+  take hits: List<Hit>,
+  take beats: List<Int>,
+  meter: Meter,
+  pickup: Pickup = 0,
+) -> Performance {
   OldModule.find_beats.answer_next(beats)
-  Performance(hits, meter, none)
+  Performance(hits, meter, none, pickup)
 }
 
 // The beat is exactly 600 ms.
@@ -54,6 +59,7 @@ pub data Stroke { gap: Gap, slip: Slip?, pad: Pad }
 
 pub type Strokes = List<Stroke> where it.size <= 24
 pub type SmallWeight = Int where 0 <= it <= 100
+pub type SmallPickup = Int where 0 <= it <= 5
 pub type SmallMeter = Int where 1 <= it <= 7
 
 pub fn played(strokes: [Stroke]) -> List<Hit> {

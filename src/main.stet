@@ -1,11 +1,11 @@
-// drumscribe [--meter BEATS] [--bpm TEMPO] [--clutter MS] [FILE]
+// drumscribe [--meter BEATS] [--bpm TEMPO] [--clutter MS] [--pickup HITS] [FILE]
 import cli
 import io
 import system
 import ./fixed_grid
 import ./notation { Notation }
 import ./old_module { Tempo }
-import ./performance { Performance }
+import ./performance { Performance, Pickup }
 import ./recording { Hit }
 import ./score { Weight, total_cost }
 import ./search
@@ -20,10 +20,15 @@ data Options {
   meter: Meter = 4,     // the beats in a bar
   tempo: Tempo?,        // roughly the starting tempo, if the guess is wrong
   weight: Weight = 10,  // how much timing error is as bad as a point of clutter
+  pickup: Pickup = 0,   // how many hits of each take come before beat one
 }
 
 Options is cli.Cli {
-  file as "FILE", meter as "--meter BEATS", tempo as "--bpm TEMPO", weight as "--clutter MS"
+  file as "FILE",
+  meter as "--meter BEATS",
+  tempo as "--bpm TEMPO",
+  weight as "--clutter MS",
+  pickup as "--pickup HITS"
 }
 
 fn read_input(file: cli.FileOrDash?) -> Text {
@@ -63,7 +68,7 @@ fn write_page(hits: [Hit], options: Options) -> Page {
 
   claim if succeeds { is_well_written(result, options.weight) }
 
-  heard = Performance(hits, options.meter, options.tempo)
+  heard = Performance(hits, options.meter, options.tempo, options.pickup)
   versions: List<Version> = [
     Version {
       name: "old",

@@ -1,5 +1,5 @@
 import server/scenarios { CommandResult, run_command }
-import ./helpers { Pad, SmallMeter, SmallWeight }
+import ./helpers { Pad, SmallMeter, SmallPickup, SmallWeight }
 
 const triplet = "0 snare\n0.2 snare\n0.4 snare\n0.6 snare\n0.6 kick\n"
 
@@ -210,6 +210,7 @@ test "each take gets the page that it would get alone, whatever is played in the
   meter: SmallMeter,
   tempo: Tempo?,
   weight: SmallWeight,
+  pickup: SmallPickup,
 ) with scenarios {
   // Each take is also recorded by itself, on a clock that starts with it.
   var whole = line(0, "kick"), alone: List<Text> = [line(0, "kick")], now = 0, start = 0
@@ -228,7 +229,7 @@ test "each take gets the page that it would get alone, whatever is played in the
     alone[alone.size - 1].add(line(now - start, pad.name))
   }
 
-  var options = "--meter {meter} --clutter {weight}"
+  var options = "--meter {meter} --clutter {weight} --pickup {pickup}"
   if tempo is some(bpm) { options.add(" --bpm {bpm}") }
 
   with_tool(() => {
@@ -296,5 +297,182 @@ test "nor does one for the C module's answer" with scenarios {
     old_module.OldModule.snap.answer_next([1])
     expect run_command("", input: "0 kick\n30 kick\n")
       == refusal(1, "the C module lost, reordered or misplaced a hit")
+  })
+}
+
+test "a sixteenth before the downbeat leaves the later hits on the beat" with scenarios {
+  page = plain_page("11 hits in 2 bars of 4/4, at about 100 beats a minute", 26, """
+    bar 1, score 100.0
+    beat    1   3   4
+    length  2r  4r  8r  16r  16
+    snare   .   .   .   .    x
+
+    bar 2, score 160.0
+    beat    1     2     3     4
+    length  8  8  8  8  8  8  8  8
+    hat     x  x  x  x  x  x  x  x
+    kick    x  .  .  .  .  .  .  .
+    snare   .  .  x  .  .  .  .  .
+    """)
+  with_tool(() => {
+    input = "0 snare\n0.15 hat\n0.45 hat\n0.75 hat\n1.05 hat\n1.35 hat\n"
+      + "1.65 hat\n1.95 hat\n2.25 hat\n0.15 kick\n0.75 snare\n"
+    expect run_command("--bpm 100 --pickup 1", input: input) == CommandResult { stdout: page }
+  })
+}
+
+test "a pickup is snapped, divided and scored like any other hits" with scenarios {
+  page = """
+    7 hits in 3 bars of 3/4, at about 100 beats a minute
+
+    == old: snapped to quarters of a beat ==
+
+    bar 1, score 200.0
+    beat    1   3
+    length  2r  16  16  16r  16
+    tom     .   x   x   .    x
+
+    bar 2, score 60.0
+    beat    1  2  3
+    length  4  4  4
+    kick    x  .  .
+    snare   .  x  x
+
+    bar 3, score 40.0
+    beat    1  3
+    length  2  4r
+    kick    x  .
+
+    == new: divided into twos and threes ==
+
+    bar 1, score 90.0
+    beat    1     3
+    length  2r  3[8  8  8]
+    tom     .     x  x  x
+
+    bar 2, score 60.0
+    beat    1  2  3
+    length  4  4  4
+    kick    x  .  .
+    snare   .  x  x
+
+    bar 3, score 40.0
+    beat    1  3
+    length  2  4r
+    kick    x  .
+
+    == score: error in ms + 10 * clutter, and lower is better ==
+
+         error  clutter  triplets  score
+    old  100.0       20         0  300.0
+    new    0.0       19         1  190.0
+
+    """
+
+  with_tool(() => {
+    input = "5 tom\n5.2 tom\n5.4 tom\n5.6 kick\n6.2 snare\n6.8 snare\n7.4 kick\n"
+    expect run_command("--meter 3 --pickup 3", input: input) == CommandResult { stdout: page }
+  })
+}
+
+test "a count-in of two whole bars gets no third" with scenarios {
+  page = plain_page("6 hits in 3 bars of 2/4, at about 120 beats a minute", 12, """
+    bar 1, score 40.0
+    beat    1  2
+    length  4  4
+    stick   x  x
+
+    bar 2, score 40.0
+    beat    1  2
+    length  4  4
+    stick   x  x
+
+    bar 3, score 40.0
+    beat    1  2
+    length  4  4
+    kick    x  .
+    snare   .  x
+    """)
+  with_tool(() => {
+    input = "0 stick\n0.5 stick\n1 stick\n1.5 stick\n2 kick\n2.5 snare\n"
+    expect run_command("--meter 2 --bpm 120 --pickup 4", input: input)
+      == CommandResult { stdout: page }
+  })
+}
+
+test "each take has its own pickup, but a tap to check the pads has none" with scenarios {
+  first = plain_page("1 hit in 1 bar of 2/4, at about 100 beats a minute", 2, """
+    bar 1, score 20.0
+    beat    1
+    length  2
+    snare   x
+    """)
+  second = plain_page("3 hits in 2 bars of 2/4, at about 100 beats a minute", 10, """
+    bar 1, score 60.0
+    beat    1   2
+    length  4r  8r  8
+    snare   .   .   x
+
+    bar 2, score 40.0
+    beat    1  2
+    length  4  4
+    kick    x  .
+    snare   .  x
+    """)
+  third = plain_page("4 hits in 3 bars of 2/4, at about 120 beats a minute", 12, """
+    bar 1, score 60.0
+    beat    1   2
+    length  4r  8r  8
+    tom     .   .   x
+
+    bar 2, score 40.0
+    beat    1  2
+    length  4  4
+    kick    x  .
+    snare   .  x
+
+    bar 3, score 20.0
+    beat    1
+    length  2
+    kick    x
+    """)
+  pages = "=== take 1 of 3 ===\n\n{first}\n=== take 2 of 3 ===\n\n{second}\n"
+    + "=== take 3 of 3 ===\n\n{third}"
+  with_tool(() => {
+    input =
+      "0 snare\n30 snare\n30.3 kick\n30.9 snare\n60 tom\n60.25 kick\n60.75 snare\n61.25 kick\n"
+    expect run_command("--meter 2 --pickup 1", input: input) == CommandResult { stdout: pages }
+  })
+}
+
+test "a pickup that lands on the downbeat leaves its bar silent, but printed" with scenarios {
+  with_tool(() => {
+    page = run_command("--meter 1 --bpm 120 --pickup 1", input: "0 snare\n0.01 kick\n").stdout
+    expect page.starts_with("2 hits in 2 bars of 1/4, at about 120 beats a minute\n")
+    expect page.count("""
+      bar 1, score 20.0
+      beat    1
+      length  4r
+
+      bar 2, score 30.0
+      beat    1
+      length  4
+      kick    x
+      snare   x
+      """)
+      == 2
+  })
+}
+
+test "--pickup is a whole number from 0 to 1000" with scenarios {
+  with_tool(() => {
+    for count in [0, 5, 1000] {
+      expect run_command("--meter 2 --pickup {count} triplet.txt").stdout == triplet_sheet
+    }
+
+    for bad in ["1001", "-1", "1.5", "one", ""] {
+      refused = run_command("--pickup {bad}", input: "0 snare\n")
+      expect refused.exit_code == 2 and refused.stdout == "" and refused.stderr.contains("--pickup")
+    }
   })
 }

@@ -8,6 +8,9 @@ import ./span { Meter, beat_ticks }
 const beat_slots = 4
 pub const slot_ticks = beat_ticks / beat_slots
 
+// How many of a take's hits come before beat one.
+pub type Pickup = Int where 0 <= it <= 1000
+
 pub table Problem | message: Str {
   no_hits         | "the recording has no hits"
   bad_beats       | "the C module found beats that are out of order or don't cover the hits"
@@ -34,15 +37,24 @@ pub spec fn in_played_order(hits: [Hit]) -> Bool {
   every i in 1..hits.size { hits[i - 1].time <= hits[i].time }
 }
 
-pub fn Performance.new(take hits: List<Hit>, meter: Meter, tempo: Tempo?) -> Performance {
+pub fn Performance.new(
+  take hits: List<Hit>,
+  meter: Meter,
+  tempo: Tempo?,
+  pickup: Pickup = 0,
+) -> Performance {
   require every i in 1..hits.size { hits[i - 1].time <= hits[i].time }
   claim if succeeds { result.hits == old hits and result.meter == meter }
 
   if hits.is_empty() { fail Problem.no_hits }
   times: List<Int> = hits.map(hit => hit.time)
 
+  // A take that would be all pickup, such as a tap to check the pads, has none.
+  on_beat_one = if hits.size > pickup { pickup } else { 0 }
+
   // These beats finish the last hit's bar, and the spare one after it.
-  beats = found_beats(times, tempo, 2 * meter)
+  found = found_beats(times[on_beat_one..], tempo, 2 * meter)
+  beats = pickup_beats(times[0], found[0], found[1] - found[0], meter) + found
   closing_beat = beats.size - 2 * meter
 
   slots = OldModule.snap(times, beats)
@@ -56,6 +68,12 @@ pub fn Performance.new(take hits: List<Hit>, meter: Meter, tempo: Tempo?) -> Per
   bar_count = closing_beat.ceil_div(meter) + 1
   proof bar_line_is_no_earlier(beats, closing_beat, bar_count - 1, meter)
   Performance { hits, meter, bar_count, slots, beats }
+}
+
+// Counts back from beat one, by the fewest whole bars that reach the first hit.
+fn pickup_beats(first_hit: Int, beat_one: Int, period: Int, meter: Meter) -> List<Int> {
+  count = (beat_one - first_hit).ceil_div(meter * period) * meter
+  List.filled_by(count, beat => beat_one - (count - beat) * period)
 }
 
 // The module's rounding depends on how large the times are, so its clock starts at the first of

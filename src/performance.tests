@@ -85,3 +85,15 @@ test "the C module is asked the same, however late in the recording a take start
   expect OldModule.find_beats.calls[0].args.times == [0, 500_000]
   expect heard.time_at(0) == 80_000_000_000 and heard.slots == [0, 4]
 }
+
+test "it isn't told of the pickup, even of a hit at the same instant as beat one" {
+  heard = Performance(taps([0, 150, 150, 750]), 1, 100, 2)
+  expect OldModule.find_beats.calls[0].args.times == [0, 600_000]
+  expect heard.slots == [3, 4, 4, 8]
+}
+
+test "the fewest whole bars are added that reach back to the first hit" {
+  (beat_one, bars) = each((0, 0), (1, 1), (1_200_000, 1), (1_200_001, 2), (10_000_000, 9))
+  heard = Performance(taps([0]) + [Hit { time: beat_one, pad: "kick" }], 2, 100, 1)
+  expect heard.time_at(0) == beat_one - bars * 1_200_000 and heard.slots[1] == bars * 8
+}

@@ -1,7 +1,9 @@
 import ./fixed_grid
 import ./helpers {
-  Pulse, SmallMeter, SmallWeight, Strokes, flurry, on_beats, on_steady_beats, played, taps,
+  Pulse, SmallMeter, SmallPickup, SmallWeight, Strokes, flurry, on_beats, on_steady_beats, played,
+  taps,
 }
+import ./performance { Pickup }
 import ./recording { Hit }
 import ./search
 
@@ -200,10 +202,22 @@ fn Listener.read_bar(edit self, index: Int, bar: Str) -> Tally {
   tally
 }
 
+// Puts the found beats on the take's clock, and adds a bar at a time until the first hit is in one.
+fn counted_back(found: [Int], beat_one: Int, first_hit: Int, meter: Meter) -> List<Int> {
+  var beats = found.map(beat => beat_one + beat)
+  while beats[0] > first_hit {
+    for _ in 0..meter { beats.insert(0, beats[0] - (found[1] - found[0])) }
+  }
+
+  beats
+}
+
 // Prints both versions, and checks all that the page says against what was played.
-fn proofread(hits: [Hit], pulse: Pulse, meter: Meter, weight: Weight) {
-  beats = pulse.beats(hits, meter)
-  heard = on_beats(hits, beats, meter)
+fn proofread(hits: [Hit], pulse: Pulse, meter: Meter, weight: Weight, pickup: Pickup) {
+  rest = hits[if pickup < hits.size { pickup } else { 0 }..]
+  found = pulse.beats(rest.map(hit => Hit { ..hit, time: hit.time - rest[0].time }), meter)
+  beats = counted_back(found, rest[0].time, hits[0].time, meter)
+  heard = on_beats(hits, found, meter, pickup)
   page = both_versions(heard, weight)
   [title, snapped, searched, scores] =
     page.split_text("\n== ").list() else panic("expected two versions and their scores")
@@ -215,6 +229,8 @@ fn proofread(hits: [Hit], pulse: Pulse, meter: Meter, weight: Weight) {
     blocks = section.split_text("\n\n").list()
     bars = blocks[1..]
     expect title.starts_with("{hits.size.with_noun("hit", "hits")} in {bars.size} bar")
+    minutes = F64(beats[bars.size * meter] - beats[0]) / 60e6
+    expect title.contains("about {(F64(bars.size * meter) / minutes).to_fixed(0)} beats")
 
     var listener = Listener { unheard: hits, beats, meter, weight }, tallies = List<Tally>()
     for index, bar in bars { tallies.push(listener.read_bar(index, bar)) }
@@ -241,12 +257,13 @@ test "the printed page has full bars and every hit, and earns its scores" (
   pulse: Pulse,
   meter: SmallMeter,
   weight: SmallWeight,
+  pickup: SmallPickup,
 ) {
-  proofread(played(strokes), pulse, meter, weight)
+  proofread(played(strokes), pulse, meter, weight, pickup)
 }
 
 test "so does a long, busy page, with the most ornate notation and the plainest" {
   pulse = each(Pulse.found, :uneven([410_003, 1_250_000, 777_777]))
   (meter, weight) = each((4, 0), (7, 1), (3, 10), (32, 30), (1, 10_000))
-  proofread(flurry(meter, 300), pulse, meter, weight)
+  proofread(flurry(meter, 300), pulse, meter, weight, each(0, 40))
 }

@@ -35,3 +35,8 @@ awk 'BEGIN { for (i = 0; i < 8640; i++) printf "%.6f kick\n", 10.000001 * i }' >
 "$PROGRAM" takes.txt > out
 test "$(grep -c '^=== take [0-9]* of 8640 ===$' out)" = 8640
 test "$(grep -cx '1 hit in 1 bar of 4/4, at about 100 beats a minute' out)" = 8640
+
+# This is the longest pickup: 1,000 hits that are each 10 seconds before the next.
+awk 'BEGIN { for (i = 0; i <= 1000; i++) print 10 * i, "kick" }' > pickup.txt
+"$PROGRAM" --bpm 400 --meter 1 --pickup 1000 pickup.txt > out
+grep -qx '1,001 hits in 66,668 bars of 1/4, at about 400 beats a minute' out
