@@ -65,10 +65,14 @@ how many milliseconds each hit is from where it's written. The **clutter** adds 
 | extra hit of one pad on one note | 3 |
 
 ## What's proved
-These hold of the two notations that the command hands to the printer, whatever the C module answers.
-They end with a spare bar for an early downbeat, which is only printed if either has a hit in it.
+These hold of the pages that the command hands to the printer, whatever the C module answers. A page's
+two versions end with a spare bar for an early downbeat, which is only printed if either has a hit in it.
 - Each pad has one hit for each line of the recording that names it.
-- Both versions hold every hit exactly once, in the order of their times.
+- Every hit is in exactly one take, and takes end at just the silences of over 10 seconds. Each take
+  has one page, in time order, which holds just its own hits.
+- The hit after a take's pickup, or its first if it has none, was played just on a bar line. Its first
+  hit was played in bar 1, so no bar is added that isn't needed.
+- Both versions hold every hit of the take exactly once, pickup or not, in the order of their times.
 - Both have the same number of bars, in the meter that was asked for. Each note lasts as long as it's
   written, and each bar's notes add up to exactly one bar.
 - Each note starts where the lengths before it end, and is in just the triplets that its brackets
@@ -86,12 +90,15 @@ The proofs stop at the page's text, at the C module, and at turning a line's dig
 
 ## What's checked on every run
 Nothing is proved of the C module in legacy/, which runs in a sandbox. A run is refused unless its
-beats rise and cover the recording, and it snapped every hit, in order, to the nearest quarter of a beat.
+beats rise and cover each take from beat one on, and it snapped every hit, in order, to the nearest
+quarter of a beat.
 
 ## What's only tested
 - Reading the options, the file, its line endings and each line's time, and refusing bad ones.
 - Printing. A test reads whole pages back, on steady, uneven and found beats. From the text, it checks
   the lengths, brackets, beat row, rest marks and hits, and works out every printed score.
+- That a take gets the page that it would get alone, whatever is played in the others, and its heading.
+- That a page uses the beats that the C module finds without the pickup, and counts back by the first.
 - That a beat's parts are evenly spaced in time, and that each hit is printed on its nearest note.
 - That the old version puts each hit where the C module did, and that the page leaves out only silent
   bars at the end, and their scores.

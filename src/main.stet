@@ -43,9 +43,15 @@ fn run(options: Options) {
   // There's a page for each take of the hits that were read, under the options that were given.
   claim before sheet.text(pages, weight) {
     last recording.parse returned played
-      and takes.are_takes_of(pages.map(page => page.heard.hits), played)
+      and last takes.split returned all_takes
+      and takes.are_takes_of(all_takes, played)
+      and pages.size == all_takes.size
       and weight == options.weight
-      and every page in pages { page.heard.meter == options.meter }
+      and every index, page in pages {
+        page.heard.hits == all_takes[index]
+          and page.heard.meter == options.meter
+          and page.heard.has_pickup(options.pickup)
+      }
   }
 
   claim before sheet.text(pages, weight) {
@@ -66,6 +72,7 @@ fn write_page(hits: [Hit], options: Options) -> Page {
     result.heard.hits == hits and result.heard.meter == options.meter
   }
 
+  claim if succeeds { result.heard.has_pickup(options.pickup) }
   claim if succeeds { is_well_written(result, options.weight) }
 
   heard = Performance(hits, options.meter, options.tempo, options.pickup)

@@ -25,7 +25,7 @@ pub type Performance {
   beats: List<Int>,               // in microseconds, at least as far as the last bar line
 }
   claim in_played_order(@hits)
-  claim @slots.size == @hits.size and @bar_count > 0
+  claim @slots.size == @hits.size > 0 and @bar_count > 0
   claim every hit in @hits {
     hit.time < exact_time_among(@beats, (@bar_count - 1) * @bar_ticks())
   }
@@ -37,6 +37,13 @@ pub spec fn in_played_order(hits: [Hit]) -> Bool {
   every i in 1..hits.size { hits[i - 1].time <= hits[i].time }
 }
 
+// The hit after the pickup is on a bar line, and the first hit was played in the first bar.
+pub spec fn Performance.has_pickup(self, pickup: Int) -> Bool {
+  beat_one = @hits.get(pickup) else @hits[0]
+  (any bar in 0..@bar_count { @beats[bar * @meter] == beat_one.time })
+    and @beats[0] <= @hits[0].time < @beats[@meter]
+}
+
 pub fn Performance.new(
   take hits: List<Hit>,
   meter: Meter,
@@ -45,6 +52,7 @@ pub fn Performance.new(
 ) -> Performance {
   require every i in 1..hits.size { hits[i - 1].time <= hits[i].time }
   claim if succeeds { result.hits == old hits and result.meter == meter }
+  claim if succeeds { result.has_pickup(pickup) }
 
   if hits.is_empty() { fail Problem.no_hits }
   times: List<Int> = hits.map(hit => hit.time)
@@ -54,7 +62,9 @@ pub fn Performance.new(
 
   // These beats finish the last hit's bar, and the spare one after it.
   found = found_beats(times[on_beat_one..], tempo, 2 * meter)
-  beats = pickup_beats(times[0], found[0], found[1] - found[0], meter) + found
+  earlier = pickup_beats(times[0], found[0], found[1] - found[0], meter)
+  spec pickup_bars = earlier.size / meter
+  beats = earlier + found
   closing_beat = beats.size - 2 * meter
 
   slots = OldModule.snap(times, beats)
@@ -67,11 +77,20 @@ pub fn Performance.new(
 
   bar_count = closing_beat.ceil_div(meter) + 1
   proof bar_line_is_no_earlier(beats, closing_beat, bar_count - 1, meter)
+
+  // Beat one starts the first bar after the pickup's.
+  prove 0 <= pickup_bars < bar_count and beats[pickup_bars * meter] == hits[on_beat_one].time
+  prove beats[0] <= hits[0].time < beats[meter]
   Performance { hits, meter, bar_count, slots, beats }
 }
 
 // Counts back from beat one, by the fewest whole bars that reach the first hit.
 fn pickup_beats(first_hit: Int, beat_one: Int, period: Int, meter: Meter) -> List<Int> {
+  require first_hit <= beat_one and period > 0
+  claim result.size % meter == 0
+  claim (result.size - meter) * period < beat_one - first_hit <= result.size * period
+  claim every beat, time in result { time == beat_one - (result.size - beat) * period }
+
   count = (beat_one - first_hit).ceil_div(meter * period) * meter
   List.filled_by(count, beat => beat_one - (count - beat) * period)
 }
@@ -79,6 +98,8 @@ fn pickup_beats(first_hit: Int, beat_one: Int, period: Int, meter: Meter) -> Lis
 // The module's rounding depends on how large the times are, so its clock starts at the first of
 // them. Then the beats don't depend on what came earlier in the recording.
 fn found_beats(times: [Int], tempo: Tempo?, spare_beats: Size) -> List<Int> {
+  claim if succeeds { are_usable(result, result.size - spare_beats, times) }
+
   start = times[0]
   elapsed = times.map(time => time - start)
   beats = OldModule.find_beats(elapsed, tempo, spare_beats)
