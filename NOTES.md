@@ -12,6 +12,9 @@ None.
    its nearest note. A tie goes to fewer triplets.
 5. Both versions use the same beats and the same measure, and the new one never scores worse.
 6. What I play in one take never changes another take's page.
+7. With a click, the beats never drift from it, however long or loosely I play.
+8. The timing counts every hit once, and its total error is the new version's. Asking for it changes
+   no note and no score.
 
 ## Other rules
 - Lines may come in any order. Times may start anywhere, and are rounded to a microsecond before
@@ -27,15 +30,28 @@ None.
   a flam would score better. Halfway goes to the later.
 - The C module in legacy/ is the old module, and there's no other. It snaps a hit to its nearest
   quarter of a beat, and from halfway to the later one. A run with any other rounding is refused.
-- Pickup hits are counted in time order, and hits at the same instant each count. From the next hit
-  on, the beats are those that the C module finds for the take without its pickup hits.
-- Earlier beats are as long as the first that was found. The fewest whole bars of them are added that
-  reach back to the take's first hit, which is none if that's at the same instant as beat one.
+- Pickup hits are counted in time order, and hits at the same instant each count.
+- Without a click, the beats from the hit after the pickup on are those that the C module finds for the
+  take without its pickup hits. Earlier beats are as long as the first that was found. The fewest whole
+  bars of them are added that reach back to the take's first hit, which is none if that's at the same
+  instant as beat one.
 - Pickup hits are written and scored like any others, so they may land on the downbeat. The added bars
   are printed even if that leaves them silent, and count in the page's bars and tempo.
 - Both versions have the same bars, up to the last in which either has a hit. The last hit is written
   as it would be if more followed, so starting a bar for it costs no more than leaving that bar silent.
-- A take's tempo is guessed from its first 20 seconds of playing, leaving out its pickup and any
-  silence of over 4.8 seconds.
-- A tempo that changes slowly is followed between 15 and 500 beats a minute.
+- Without a click, a take's tempo is guessed from its first 20 seconds of playing, leaving out its
+  pickup and any silence of over 4.8 seconds. If it changes slowly, it's followed between 15 and 500
+  beats a minute.
+- A click's tempo is written as digits, with at most two after a point. So `92.50` is accepted, but
+  `92.500`, `92.`, `+92` and `1e2` aren't.
+- A click's beat k, counted forward or back from a downbeat, is k × 60 / TEMPO seconds from it, rounded
+  to a microsecond, halfway to the later. A beat's parts are rounded down, as a found beat's are.
+- `--downbeat` may be any time that a hit could have. It doesn't count toward the 24 hours.
+- Without it, a take tries a downbeat on its first hit after the pickup. Leaving out the pickup, it
+  takes the hits whose nearest quarter of a beat is a beat, and moves the downbeat once by their median
+  lateness. Of two middle values it uses the lower.
+- With a click, bar 1 holds the quarter of a beat nearest to the take's first hit, even a pickup's. A
+  hit before bar 1 goes on the page's first note.
+- A hit's lateness is in whole microseconds. Signs and the worst hit are decided before it's rounded
+  for printing, which is to a tenth of a millisecond, with halves away from zero.
 - A bar shows only the pads that are played in it, sorted by name.
