@@ -18,8 +18,9 @@ with `#` starts a comment, so `tom#2` is a pad, but `tom #2` is just `tom`.
 |-|-|-|
 | `--meter BEATS` | 4 | Quarter-note beats in a bar. |
 | `--bpm TEMPO` | guessed | The tempo at the start of each take, to within about 8%, which is then followed as it drifts. The guess leans toward 100, so give this if you play slower than about 70 or faster than about 120, syncopate heavily or tap evenly on one pad. |
+| `--click TEMPO` | none | The tempo of the metronome that you played to, from 20 to 400, with at most two decimals. The beats are then the click's, and aren't found or followed. It can't be given with `--bpm`. |
 | `--clutter MS` | 10 | How many milliseconds of error are as bad as a point of clutter. Raise it for plainer notation. |
-| `--pickup HITS` | 0 | How many hits of each take come before beat one, from 0 to 1000. Hits at the same instant each count. They're written in whole bars, which are counted back at the tempo of the first beat. A take with no more hits than this has no pickup. |
+| `--pickup HITS` | 0 | How many hits of each take come before beat one, from 0 to 1000. Hits at the same instant each count. They're written in whole bars, which are counted back at the tempo of the first beat, or of the click. A take with no more hits than this has no pickup. |
 
 It exits with 1 for a recording that it can't use, and 2 for a bad option or a failed read or write.
 
@@ -30,7 +31,15 @@ A recording can't tell a rest from a break, so there are two limits:
   bars count from 1. If there are several, each has a heading such as `=== take 2 of 3 ===`.
 - **Within a take, the hit after more than eight silent beats** is taken to be on a beat. So coming
   back in on an "and" shifts all that follows by half a beat. A pickup's beats are only counted back,
-  so a silence there doesn't move them.
+  so a silence there doesn't move them. With `--click`, every rest is counted exactly.
+
+## Playing to a click
+Each take places its own downbeat. It tries one on the first hit after the pickup, and moves it by the
+median lateness of the hits that are then on beats, so one sloppy hit doesn't shift everything. Bar 1
+is the bar that holds the quarter of a beat nearest to the take's first hit, so a slightly early
+downbeat adds no bar.
+- **The tempo must be the click's exactly.** Nothing corrects it, so `--click 120` for a metronome at
+  120.1 is half a beat out after five minutes.
 
 ## Reading it
 Here is the sample's second bar, in the old version and then the new:

@@ -1,7 +1,8 @@
-// drumscribe [--meter BEATS] [--bpm TEMPO] [--clutter MS] [--pickup HITS] [FILE]
+// drumscribe [--meter BEATS] [--bpm TEMPO | --click TEMPO] [--clutter MS] [--pickup HITS] [FILE]
 import cli
 import io
 import system
+import ./click { ClickTempo }
 import ./fixed_grid
 import ./notation { Notation }
 import ./old_module { Tempo }
@@ -19,14 +20,16 @@ data Options {
   file: cli.FileOrDash?,
   meter: Meter = 4,     // the beats in a bar
   tempo: Tempo?,        // roughly the starting tempo, if the guess is wrong
+  click: ClickTempo?,   // the exact tempo of the metronome that you played to
   weight: Weight = 10,  // how much timing error is as bad as a point of clutter
   pickup: Pickup = 0,   // how many hits of each take come before beat one
-}
+} where click is none or tempo is none, "--click can't be given with --bpm"
 
 Options is cli.Cli {
   file as "FILE",
   meter as "--meter BEATS",
   tempo as "--bpm TEMPO",
+  click as "--click TEMPO",
   weight as "--clutter MS",
   pickup as "--pickup HITS"
 }
@@ -50,7 +53,7 @@ fn run(options: Options) {
       and every index, page in pages {
         page.heard.hits == all_takes[index]
           and page.heard.meter == options.meter
-          and page.heard.has_pickup(options.pickup)
+          and has_right_beats(page.heard, options)
       }
   }
 
@@ -72,10 +75,14 @@ fn write_page(hits: [Hit], options: Options) -> Page {
     result.heard.hits == hits and result.heard.meter == options.meter
   }
 
-  claim if succeeds { result.heard.has_pickup(options.pickup) }
+  claim if succeeds { has_right_beats(result.heard, options) }
   claim if succeeds { is_well_written(result, options.weight) }
 
-  heard = Performance(hits, options.meter, options.tempo, options.pickup)
+  heard = match options.click {
+    some(tempo) => Performance.to_click(hits, options.meter, tempo, options.pickup)
+    none => Performance(hits, options.meter, options.tempo, options.pickup)
+  }
+
   versions: List<Version> = [
     Version {
       name: "old",
@@ -90,6 +97,11 @@ fn write_page(hits: [Hit], options: Options) -> Page {
   ]
 
   Page { heard, versions }
+}
+
+spec fn has_right_beats(heard: Performance, options: Options) -> Bool {
+  heard.click?.tempo == options.click
+    and if options.click is none { heard.has_pickup(options.pickup) }
 }
 
 // Both of its versions have every hit and the same bars, and nothing beats the second.

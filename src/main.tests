@@ -476,3 +476,144 @@ test "--pickup is a whole number from 0 to 1000" with scenarios {
     }
   })
 }
+
+test "with a click, one sloppy first hit doesn't shift the others" with scenarios {
+  page = """
+    10 hits in 2 bars of 4/4, to a click of 150 beats a minute
+
+    == old: snapped to quarters of a beat ==
+
+    bar 1, score 297.0
+    beat    1     2     3                4
+    length  8  8  8  8  16  16  16r  16  4
+    kick    x  .  x  .  x   .   .    .   x
+    snare   .  x  .  x  .   x   .    x   .
+
+    bar 2, score 64.0
+    beat    1  2  3
+    length  4  4  2r
+    kick    x  .  .
+    snare   .  x  .
+
+    == new: divided into twos and threes ==
+
+    bar 1, score 225.0
+    beat    1     2       3         4
+    length  8  8  8  8  3[8  8  8]  4
+    kick    x  .  x  .    x  .  .   x
+    snare   .  x  .  x    .  x  x   .
+
+    bar 2, score 64.0
+    beat    1  2  3
+    length  4  4  2r
+    kick    x  .  .
+    snare   .  x  .
+
+    == score: error in ms + 10 * clutter, and lower is better ==
+
+         error  clutter  triplets  score
+    old  121.0       24         0  361.0
+    new   59.0       23         1  289.0
+
+    """
+
+  with_tool(() => {
+    input = "0.970 kick\n1.204 snare\n1.406 kick\n1.598 snare\n1.810 kick\n1.935 snare\n"
+      + "2.068 snare\n2.202 kick\n2.608 kick\n3.004 snare\n"
+    expect run_command("--click 150", input: input) == CommandResult { stdout: page }
+  })
+}
+
+test "a click's beats are counted exactly through a pickup and a long rest" with scenarios {
+  page = """
+    5 hits in 5 bars of 3/4, to a click of 92.5 beats a minute
+
+    == old: snapped to quarters of a beat ==
+
+    bar 1, score 82.7
+    beat    1   3
+    length  2r  8r  16r  16
+    snare   .   .   .    x
+
+    bar 2, score 66.4
+    beat    1  2  3
+    length  4  4  4r
+    kick    x  .  .
+    snare   .  x  .
+
+    bar 3, score 40.0
+    beat    1   3
+    length  2r  4r
+
+    bar 4, score 40.0
+    beat    1   3
+    length  2r  4r
+
+    bar 5, score 80.7
+    beat    1   2      3
+    length  4r  8r  8  4
+    kick    .   .   .  x
+    snare   .   .   x  .
+
+    == new: divided into twos and threes ==
+
+    bar 1, score 82.7
+    beat    1   3
+    length  2r  8r  16r  16
+    snare   .   .   .    x
+
+    bar 2, score 66.4
+    beat    1  2  3
+    length  4  4  4r
+    kick    x  .  .
+    snare   .  x  .
+
+    bar 3, score 40.0
+    beat    1   3
+    length  2r  4r
+
+    bar 4, score 40.0
+    beat    1   3
+    length  2r  4r
+
+    bar 5, score 80.7
+    beat    1   2      3
+    length  4r  8r  8  4
+    kick    .   .   .  x
+    snare   .   .   x  .
+
+    == score: error in ms + 10 * clutter, and lower is better ==
+
+         error  clutter  triplets  score
+    old    9.7       30         0  309.7
+    new    9.7       30         0  309.7
+
+    """
+
+  with_tool(() => {
+    input = "4.840 snare\n5.000 kick\n5.655 snare\n11.815 snare\n12.140 kick\n"
+    expect run_command("--click 92.50 --pickup 1 --meter 3", input: input)
+      == CommandResult { stdout: page }
+  })
+}
+
+fn expect_bad_option(options: Str, named: Str) {
+  refused = run_command(options, input: "0 snare\n0.5 snare\n")
+  expect refused.exit_code == 2 and refused.stdout == "" and refused.stderr.contains(named)
+}
+
+test "--click is from 20 to 400, with at most two decimals, and rules out --bpm" with scenarios {
+  with_tool(() => {
+    for tempo in ["20", "20.01", "399.9", "400"] {
+      expect run_command("--click {tempo}", input: "0 snare\n").stdout.lines()[0]
+        == "1 hit in 1 bar of 4/4, to a click of {tempo} beats a minute"
+    }
+
+    for bad in ["19.99", "400.01", "92.505", "92.500", "92.", "+92", "-92", "1e2", "fast", ""] {
+      expect_bad_option("--click {bad}", "--click")
+    }
+
+    expect_bad_option("--click 120 --bpm 120", "--bpm")
+    expect run_command("--click 120", input: "") == refusal(1, "the recording has no hits")
+  })
+}

@@ -10,6 +10,6 @@ pub port OldModule {
     require times.size > 0
 
   // Returns the nearest quarter of a beat to each time, counting from 0 at the first beat. The
-  // times have to be in order, from the first beat and before the last.
+  // times have to be in order, and before the last beat. One that's before the first gets 0.
   snap(times: [Int], beats: [Int]) readonly -> List<Int>
 }

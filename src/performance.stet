@@ -1,5 +1,6 @@
 // One take, with what the old module makes of it. The module's answers are checked here, so that
 // the rest of the program can rely on them.
+import ./click { Click, ClickTempo }
 import ./old_module { OldModule, Tempo }
 import ./recording { Hit, HitTime }
 import ./span { Meter, beat_ticks }
@@ -20,6 +21,7 @@ pub table Problem | message: Str {
 pub type Performance {
   pub readonly hits: List<Hit>,
   pub readonly meter: Meter,
+  pub readonly click: Click?,     // where the beats came from, unless the old module found them
   pub readonly bar_count: Size,   // including a spare one, for a downbeat that's played early
   pub readonly slots: List<Int>,  // where the old module snapped each hit
   beats: List<Int>,               // in microseconds, at least as far as the last bar line
@@ -56,17 +58,51 @@ pub fn Performance.new(
 
   if hits.is_empty() { fail Problem.no_hits }
   times: List<Int> = hits.map(hit => hit.time)
-
-  // A take that would be all pickup, such as a tap to check the pads, has none.
-  on_beat_one = if hits.size > pickup { pickup } else { 0 }
+  on_beat_one = pickup_size(hits, pickup)
 
   // These beats finish the last hit's bar, and the spare one after it.
   found = found_beats(times[on_beat_one..], tempo, 2 * meter)
   earlier = pickup_beats(times[0], found[0], found[1] - found[0], meter)
   spec pickup_bars = earlier.size / meter
-  beats = earlier + found
-  closing_beat = beats.size - 2 * meter
+  heard = snapped(hits, meter, none, earlier + found)
 
+  // Beat one starts the first bar after the pickup's.
+  prove 0 <= pickup_bars < heard.bar_count
+    and heard.beats[pickup_bars * meter] == heard.hits[on_beat_one].time
+  prove heard.beats[0] <= heard.hits[0].time < heard.beats[meter]
+  heard
+}
+
+// Takes the beats from a click, and doesn't look for them in the playing.
+pub fn Performance.to_click(
+  take hits: List<Hit>,
+  meter: Meter,
+  tempo: ClickTempo,
+  pickup: Pickup,
+) -> Performance {
+  require every i in 1..hits.size { hits[i - 1].time <= hits[i].time }
+  claim if succeeds { result.hits == old hits and result.meter == meter }
+
+  if hits.is_empty() { fail Problem.no_hits }
+  times: List<Int> = hits.map(hit => hit.time)
+  placed = click.placed_among(times[pickup_size(hits, pickup)..], tempo)
+  snapped(hits, meter, placed, placed.beats(times[0], times[times.size - 1], meter, 2 * meter))
+}
+
+// A take that would be all pickup, such as a tap to check the pads, has none.
+fn pickup_size(hits: [Hit], pickup: Pickup) -> Size {
+  if hits.size > pickup { pickup } else { 0 }
+}
+
+// The beats have to end with two bars' worth that follow the last hit.
+fn snapped(
+  take hits: List<Hit>,
+  meter: Meter,
+  source: Click?,
+  take beats: List<Int>,
+) -> Performance {
+  closing_beat = beats.size - 2 * meter
+  times: List<Int> = hits.map(hit => hit.time)
   slots = OldModule.snap(times, beats)
   if slots.size != hits.size
       or not slots.is_sorted()
@@ -77,11 +113,7 @@ pub fn Performance.new(
 
   bar_count = closing_beat.ceil_div(meter) + 1
   proof bar_line_is_no_earlier(beats, closing_beat, bar_count - 1, meter)
-
-  // Beat one starts the first bar after the pickup's.
-  prove 0 <= pickup_bars < bar_count and beats[pickup_bars * meter] == hits[on_beat_one].time
-  prove beats[0] <= hits[0].time < beats[meter]
-  Performance { hits, meter, bar_count, slots, beats }
+  Performance { hits, meter, click: source, bar_count, slots, beats }
 }
 
 // Counts back from beat one, by the fewest whole bars that reach the first hit.

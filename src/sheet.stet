@@ -45,11 +45,17 @@ fn shown_bar_count(versions: [Version]) -> Size {
 }
 
 fn summary(heard: Performance, bar_count: Size) -> Text {
-  minutes = F64(heard.time_at(bar_count * heard.bar_ticks()) - heard.time_at(0)) / 60_000_000.0
-  tempo = F64(bar_count * heard.meter) / minutes
   hits = heard.hits.size.with_noun("hit", "hits")
   bars = bar_count.with_noun("bar", "bars")
-  "{hits} in {bars} of {heard.meter}/4, at about {tempo.to_fixed(0)} beats a minute"
+  "{hits} in {bars} of {heard.meter}/4, {pace(heard, bar_count)} beats a minute"
+}
+
+fn pace(heard: Performance, bar_count: Size) -> Text {
+  if heard.click is some(click) { return "to a click of {click.tempo}" }
+
+  minutes = F64(heard.time_at(bar_count * heard.bar_ticks()) - heard.time_at(0)) / 60_000_000.0
+  tempo = F64(bar_count * heard.meter) / minutes
+  "at about {tempo.to_fixed(0)}"
 }
 
 fn staff(heard: Performance, bar: Bar) -> Text {

@@ -1,0 +1,88 @@
+// A metronome. Each beat is worked out from the downbeat, and not from the beat before it, so that
+// rounding never adds up. Times are in microseconds, on the hits' clock.
+import ./span { Meter }
+
+type Hundredths = Int where 2000 <= it <= 40_000
+
+// Beats a minute, from 20 to 400.
+pub data ClickTempo { hundredths: Hundredths }
+
+pub ClickTempo is Shown {
+  fn text(self) -> Text {
+    "{@hundredths / 100}.{(@hundredths % 100).zero_pad(2)}".without_trailing_zeros()
+  }
+}
+
+pub ClickTempo is FromText {
+  misfit = "has to be from 20 to 400, with at most two decimals"
+
+  fn read(text: Str) -> ClickTempo? {
+    (whole, after_point) = text.cut('.')
+    decimals = after_point else "0"
+    if not (1 <= decimals.size <= 2) { return none }
+    hundredths = try (whole + decimals.pad_end(2, '0')).parse_digits(10)
+    ClickTempo { hundredths: try Hundredths.of(hundredths) }
+  }
+}
+
+// A beat lasts this long, divided by the tempo's hundredths.
+const hundred_minutes = 100 * 60 * 1_000_000
+
+// Its beats, and their quarters, count from 0 at the downbeat, and are negative before it.
+pub data Click { tempo: ClickTempo, downbeat: Int }
+
+// Puts the downbeat on the first of these times, and then moves it by how late the hits on beats
+// typically are, so that one sloppy hit doesn't shift everything.
+pub fn placed_among(times: [Int], tempo: ClickTempo) -> Click {
+  trial = Click { tempo, downbeat: times[0] }
+  latenesses = times.filter_map(time => {
+    quarter = trial.nearest_quarter(time)
+    if quarter % 4 == 0 { time - trial.quarter_time(quarter) } else { none }
+  })
+
+  Click { tempo, downbeat: trial.downbeat + lower_median(latenesses) }
+}
+
+fn lower_median(values: [Int]) -> Int { values.sorted()[(values.size - 1) / 2] }
+
+// Returns the beats from the bar that holds the first hit's nearest quarter of a beat, ending with
+// `spare_beats` that follow the last hit.
+pub fn Click.beats(
+  self,
+  first_hit: Int,
+  last_hit: Int,
+  meter: Meter,
+  spare_beats: Size,
+) -> List<Int> {
+  first = @nearest_quarter(first_hit).floor_div(4 * meter) * meter
+
+  // Even the last hit may be a little before the first beat.
+  last = max(@beat_at(last_hit), first)
+  List.filled_by(last - first + 1 + spare_beats, index => @beat_time(first + index))
+}
+
+// It's rounded to a microsecond, halfway to the later.
+fn Click.beat_time(self, beat: Int) -> Int {
+  hundredths = @tempo.hundredths
+  @downbeat + (2 * beat * hundred_minutes + hundredths).floor_div(2 * hundredths)
+}
+
+// The last beat that's no later than this time.
+fn Click.beat_at(self, time: Int) -> Int {
+  hundredths = @tempo.hundredths
+  ((2 * (time - @downbeat) + 1) * hundredths - 1).floor_div(2 * hundred_minutes)
+}
+
+// It's rounded down, as it is when a page's hits are snapped.
+fn Click.quarter_time(self, quarter: Int) -> Int {
+  beat = quarter.floor_div(4)
+  start = @beat_time(beat)
+  start + (@beat_time(beat + 1) - start) * quarter.floor_mod(4) / 4
+}
+
+// Halfway goes to the later.
+fn Click.nearest_quarter(self, time: Int) -> Int {
+  var quarter = 4 * @beat_at(time)
+  while 2 * time >= @quarter_time(quarter) + @quarter_time(quarter + 1) { quarter += 1 }
+  quarter
+}
