@@ -19,6 +19,7 @@ with `#` starts a comment, so `tom#2` is a pad, but `tom #2` is just `tom`.
 | `--meter BEATS` | 4 | Quarter-note beats in a bar. |
 | `--bpm TEMPO` | guessed | The tempo at the start of each take, to within about 8%, which is then followed as it drifts. The guess leans toward 100, so give this if you play slower than about 70 or faster than about 120, syncopate heavily or tap evenly on one pad. |
 | `--click TEMPO` | none | The tempo of the metronome that you played to, from 20 to 400, with at most two decimals. The beats are then the click's, and aren't found or followed. It can't be given with `--bpm`. |
+| `--downbeat SECONDS` | placed by each take | A time when the click played beat one, on the recording's clock. It may be before, among or after the hits, and holds for every take. It needs `--click`, and can't be given with a `--pickup` above 0. |
 | `--clutter MS` | 10 | How many milliseconds of error are as bad as a point of clutter. Raise it for plainer notation. |
 | `--pickup HITS` | 0 | How many hits of each take come before beat one, from 0 to 1000. Hits at the same instant each count. They're written in whole bars, which are counted back at the tempo of the first beat, or of the click. A take with no more hits than this has no pickup. |
 
@@ -34,12 +35,14 @@ A recording can't tell a rest from a break, so there are two limits:
   so a silence there doesn't move them. With `--click`, every rest is counted exactly.
 
 ## Playing to a click
-Each take places its own downbeat. It tries one on the first hit after the pickup, and moves it by the
-median lateness of the hits that are then on beats, so one sloppy hit doesn't shift everything. Bar 1
-is the bar that holds the quarter of a beat nearest to the take's first hit, so a slightly early
-downbeat adds no bar.
+Without `--downbeat`, each take places its own. It tries one on the first hit after the pickup, and
+moves it by the median lateness of the hits that are then on beats, so one sloppy hit doesn't shift
+everything. Either way, bar 1 is the bar that holds the quarter of a beat nearest to the take's first
+hit, so a slightly early downbeat adds no bar.
 - **The tempo must be the click's exactly.** Nothing corrects it, so `--click 120` for a metronome at
   120.1 is half a beat out after five minutes.
+- **Only `--downbeat` can show that you're ahead of the click throughout,** or behind it. Without it,
+  the downbeat moves with your playing.
 
 ## Reading it
 Here is the sample's second bar, in the old version and then the new:

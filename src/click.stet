@@ -28,8 +28,9 @@ pub ClickTempo is FromText {
 // A beat lasts this long, divided by the tempo's hundredths.
 const hundred_minutes = 100 * 60 * 1_000_000
 
-// Its beats, and their quarters, count from 0 at the downbeat, and are negative before it.
-pub data Click { tempo: ClickTempo, downbeat: Int }
+// Its beats, and their quarters, count from 0 at the downbeat, and are negative before it. The
+// downbeat may be further from the hits than an Int can say.
+pub data Click { tempo: ClickTempo, downbeat: i128 }
 
 // Puts the downbeat on the first of these times, and then moves it by how late the hits on beats
 // typically are, so that one sloppy hit doesn't shift everything.
@@ -64,13 +65,13 @@ pub fn Click.beats(
 // It's rounded to a microsecond, halfway to the later.
 fn Click.beat_time(self, beat: Int) -> Int {
   hundredths = @tempo.hundredths
-  @downbeat + (2 * beat * hundred_minutes + hundredths).floor_div(2 * hundredths)
+  Int(@downbeat + (2 * i128(beat) * hundred_minutes + hundredths).floor_div(2 * hundredths))
 }
 
 // The last beat that's no later than this time.
 fn Click.beat_at(self, time: Int) -> Int {
   hundredths = @tempo.hundredths
-  ((2 * (time - @downbeat) + 1) * hundredths - 1).floor_div(2 * hundred_minutes)
+  Int(((2 * (time - @downbeat) + 1) * hundredths - 1).floor_div(2 * hundred_minutes))
 }
 
 // It's rounded down, as it is when a page's hits are snapped.

@@ -1,4 +1,5 @@
-// drumscribe [--meter BEATS] [--bpm TEMPO | --click TEMPO] [--clutter MS] [--pickup HITS] [FILE]
+// drumscribe [--meter BEATS] [--bpm TEMPO | --click TEMPO [--downbeat SECONDS]] [--clutter MS]
+//   [--pickup HITS] [FILE]
 import cli
 import io
 import system
@@ -7,7 +8,7 @@ import ./fixed_grid
 import ./notation { Notation }
 import ./old_module { Tempo }
 import ./performance { Performance, Pickup }
-import ./recording { Hit }
+import ./recording { ClockTime, Hit }
 import ./score { Weight, total_cost }
 import ./search
 import ./sheet { Page, Version }
@@ -18,18 +19,23 @@ import ./takes
 // `1.250 snare`.
 data Options {
   file: cli.FileOrDash?,
-  meter: Meter = 4,     // the beats in a bar
-  tempo: Tempo?,        // roughly the starting tempo, if the guess is wrong
-  click: ClickTempo?,   // the exact tempo of the metronome that you played to
-  weight: Weight = 10,  // how much timing error is as bad as a point of clutter
-  pickup: Pickup = 0,   // how many hits of each take come before beat one
-} where click is none or tempo is none, "--click can't be given with --bpm"
+  meter: Meter = 4,      // the beats in a bar
+  tempo: Tempo?,         // roughly the starting tempo, if the guess is wrong
+  click: ClickTempo?,    // the exact tempo of the metronome that you played to
+  downbeat: ClockTime?,  // a time in the recording when the click played beat one
+  weight: Weight = 10,   // how much timing error is as bad as a point of clutter
+  pickup: Pickup = 0,    // how many hits of each take come before beat one
+}
+  where click is none or tempo is none, "--click can't be given with --bpm",
+    downbeat is none or click is not none, "--downbeat needs --click",
+    downbeat is none or pickup == 0, "--downbeat can't be given with a --pickup above 0"
 
 Options is cli.Cli {
   file as "FILE",
   meter as "--meter BEATS",
   tempo as "--bpm TEMPO",
   click as "--click TEMPO",
+  downbeat as "--downbeat SECONDS",
   weight as "--clutter MS",
   pickup as "--pickup HITS"
 }
@@ -47,7 +53,7 @@ fn run(options: Options) {
   claim before sheet.text(pages, weight) {
     last recording.parse returned played
       and last takes.split returned all_takes
-      and takes.are_takes_of(all_takes, played)
+      and takes.are_takes_of(all_takes, played.hits)
       and pages.size == all_takes.size
       and weight == options.weight
       and every index, page in pages {
@@ -64,13 +70,13 @@ fn run(options: Options) {
   claim before io.write_stdout(bytes) { last sheet.text returned text and bytes == text.bytes }
   claim if succeeds { io.write_stdout returned _ }
 
-  hits = recording.parse(read_input(options.file))
-  pages = takes.split(hits).map(played => write_page(played, options))
+  recorded = recording.parse(read_input(options.file))
+  pages = takes.split(recorded.hits).map(played => write_page(played, recorded.start, options))
   io.write_stdout(sheet.text(pages, options.weight))
 }
 
 // It's given just one take's hits, so that no other take can change the page.
-fn write_page(hits: [Hit], options: Options) -> Page {
+fn write_page(hits: [Hit], start: ClockTime, options: Options) -> Page {
   claim if succeeds {
     result.heard.hits == hits and result.heard.meter == options.meter
   }
@@ -78,8 +84,9 @@ fn write_page(hits: [Hit], options: Options) -> Page {
   claim if succeeds { has_right_beats(result.heard, options) }
   claim if succeeds { is_well_written(result, options.weight) }
 
+  downbeat = options.downbeat.map(time => i128(time.micros) - start.micros)
   heard = match options.click {
-    some(tempo) => Performance.to_click(hits, options.meter, tempo, options.pickup)
+    some(tempo) => Performance.to_click(hits, options.meter, tempo, downbeat, options.pickup)
     none => Performance(hits, options.meter, options.tempo, options.pickup)
   }
 

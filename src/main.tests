@@ -617,3 +617,134 @@ test "--click is from 20 to 400, with at most two decimals, and rules out --bpm"
     expect run_command("--click 120", input: "") == refusal(1, "the recording has no hits")
   })
 }
+
+test "one --downbeat holds for the takes before it and after it" with scenarios {
+  page = """
+    === take 1 of 3 ===
+
+    3 hits in 2 bars of 2/4, to a click of 120 beats a minute
+
+    == old: snapped to quarters of a beat ==
+
+    bar 1, score 60.0
+    beat    1   2
+    length  4r  8r  8
+    snare   .   .   x
+
+    bar 2, score 50.0
+    beat    1  2
+    length  4  4
+    kick    x  .
+    snare   .  x
+
+    == new: divided into twos and threes ==
+
+    bar 1, score 60.0
+    beat    1   2
+    length  4r  8r  8
+    snare   .   .   x
+
+    bar 2, score 50.0
+    beat    1  2
+    length  4  4
+    kick    x  .
+    snare   .  x
+
+    == score: error in ms + 10 * clutter, and lower is better ==
+
+         error  clutter  triplets  score
+    old   10.0       10         0  110.0
+    new   10.0       10         0  110.0
+
+    === take 2 of 3 ===
+
+    2 hits in 1 bar of 2/4, to a click of 120 beats a minute
+
+    == old: snapped to quarters of a beat ==
+
+    bar 1, score 102.5
+    beat    1  2
+    length  4  4
+    kick    x  .
+    snare   .  x
+
+    == new: divided into twos and threes ==
+
+    bar 1, score 102.5
+    beat    1  2
+    length  4  4
+    kick    x  .
+    snare   .  x
+
+    == score: error in ms + 10 * clutter, and lower is better ==
+
+         error  clutter  triplets  score
+    old   62.5        4         0  102.5
+    new   62.5        4         0  102.5
+
+    === take 3 of 3 ===
+
+    2 hits in 2 bars of 2/4, to a click of 120 beats a minute
+
+    == old: snapped to quarters of a beat ==
+
+    bar 1, score 142.0
+    beat    1   2
+    length  4r  8r  16r  16
+    kick    .   .   .    x
+
+    bar 2, score 40.0
+    beat    1   2
+    length  4r  4
+    snare   .   x
+
+    == new: divided into twos and threes ==
+
+    bar 1, score 20.0
+    beat    1
+    length  2r
+
+    bar 2, score 103.0
+    beat    1  2
+    length  4  4
+    kick    x  .
+    snare   .  x
+
+    == score: error in ms + 10 * clutter, and lower is better ==
+
+         error  clutter  triplets  score
+    old   62.0       12         0  182.0
+    new   63.0        6         0  123.0
+
+    """
+
+  with_tool(() => {
+    input = "107.750 snare\n108.010 kick\n108.500 snare\n131.9375 kick\n132.500 snare\n"
+      + "145.937 kick\n146.500 snare\n"
+    expect run_command("--click 120 --downbeat 120 --meter 2", input: input)
+      == CommandResult { stdout: page }
+  })
+}
+
+test "a downbeat may be as far from the hits as two times can be" with scenarios {
+  // At this tempo, 6,000 seconds are just 9,251 bars.
+  (downbeat, second) = each(("-9e12", "9000000000000"), ("9e12", "-9000000000000"), ("-6000", "0"))
+  with_tool(() => {
+    options = "--click 92.51 --meter 1 --downbeat"
+    near = run_command("{options} 0", input: "0 kick\n")
+    expect near.stdout.ends_with("new    0.0        2         0   20.0\n")
+    expect run_command("{options} {downbeat}", input: "{second} kick\n") == near
+  })
+}
+
+test "--downbeat is a time, and needs --click and no pickup" with scenarios {
+  with_tool(() => {
+    for bad in ["soon", "1,5", "NaN", "inf", "1e300", ""] {
+      expect_bad_option("--click 120 --downbeat {bad}", "--downbeat")
+    }
+
+    expect_bad_option("--downbeat 0", "--click")
+    expect_bad_option("--click 120 --downbeat 0 --pickup 1", "--pickup")
+    expect run_command("--click 120 --downbeat -.5 --pickup 0 triplet.txt").exit_code == 0
+  })
+}

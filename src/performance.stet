@@ -78,6 +78,7 @@ pub fn Performance.to_click(
   take hits: List<Hit>,
   meter: Meter,
   tempo: ClickTempo,
+  downbeat: i128?,
   pickup: Pickup,
 ) -> Performance {
   require every i in 1..hits.size { hits[i - 1].time <= hits[i].time }
@@ -85,7 +86,11 @@ pub fn Performance.to_click(
 
   if hits.is_empty() { fail Problem.no_hits }
   times: List<Int> = hits.map(hit => hit.time)
-  placed = click.placed_among(times[pickup_size(hits, pickup)..], tempo)
+  placed = match downbeat {
+    some(given) => Click { tempo, downbeat: given }
+    none => click.placed_among(times[pickup_size(hits, pickup)..], tempo)
+  }
+
   snapped(hits, meter, placed, placed.beats(times[0], times[times.size - 1], meter, 2 * meter))
 }
 

@@ -8,6 +8,24 @@ pub type HitTime = Int where 0 <= it <= max_micros
 
 pub data Hit { time: HitTime, pad: Text }
 
+// A time on the recording's own clock, written like a hit's.
+pub data ClockTime { micros: Int }
+
+type Seconds = Decimal(6)
+
+pub ClockTime is Shown {
+  fn text(self) -> Text { Seconds.units(@micros).text() }
+}
+
+pub ClockTime is FromText {
+  misfit = "has to be a usable number of seconds"
+
+  fn read(text: Str) -> ClockTime? { ClockTime { micros: try parse_micros(text) } }
+}
+
+// The hits' times count from `start`, which is the first hit's time if there is one.
+pub data Recording { start: ClockTime, hits: List<Hit> }
+
 pub table Problem | message: Str {
   not_a_hit       | "expected a time in seconds and a pad, such as `1.250 snare`"
   bad_time        | "the time isn't a usable number of seconds"
@@ -22,16 +40,16 @@ pub data BadLine { number: Int, problem: Problem }
 data Entry { line_number: Int, micros: Int, pad: Text }
 
 // Returns the hits in the order that they were played, whatever the order of the lines.
-pub fn parse(text: Str) -> List<Hit> {
+pub fn parse(text: Str) -> Recording {
   // Each pad has a hit for each line that names it.
   claim if succeeds {
     every pad: Text {
-      result.count(hit => hit.pad == pad) == text.lines().count(line => is_hit_on(line, pad))
+      result.hits.count(hit => hit.pad == pad) == text.lines().count(line => is_hit_on(line, pad))
     }
   }
 
   claim if succeeds {
-    every i in 1..result.size { result[i - 1].time <= result[i].time }
+    every i in 1..result.hits.size { result.hits[i - 1].time <= result.hits[i].time }
   }
 
   lines = text.lines()
@@ -47,7 +65,8 @@ pub fn parse(text: Str) -> List<Hit> {
   }
 
   entries.sort_by_int(entry => entry.micros)
-  since_first(entries)
+  start = ClockTime { micros: entries.first()?.micros else 0 }
+  Recording { start, hits: since_first(entries) }
 }
 
 fn since_first(entries: [Entry]) -> List<Hit> {

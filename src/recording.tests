@@ -1,21 +1,22 @@
 test "times count from the first hit, and comments and blank lines are skipped" {
-  expect parse("# warm-up\n\n10.5 tom#1\r\n  10.75\ttom#2  # late\n")
+  expect parse("# warm-up\n\n10.5 tom#1\r\n  10.75\ttom#2  # late\n").hits
     == [Hit { time: 0, pad: "tom#1" }, Hit { time: 250_000, pad: "tom#2" }]
-  expect parse("# nothing yet\n").is_empty()
+  expect parse("# nothing yet\n").hits.is_empty()
 }
 
 test "the clock may start anywhere" {
-  expect parse("1799382070.000001 a\n1799382070.5 a").map(hit => hit.time) == [0, 499_999]
-  expect parse("-0.25 a\n0.30000000000000004 a").map(hit => hit.time) == [0, 550_000]
+  expect parse("1799382070.000001 a\n1799382070.5 a").hits.map(hit => hit.time) == [0, 499_999]
+  expect parse("-0.25 a\n0.30000000000000004 a").hits.map(hit => hit.time) == [0, 550_000]
+  expect parse("7 a\n-0.25 a").start.micros == -250_000
 }
 
 test "times are rounded to the nearest microsecond" {
-  expect parse("0 a\n0.0000014 a\n0.0000016 a\n1.001 a").map(hit => hit.time)
+  expect parse("0 a\n0.0000014 a\n0.0000016 a\n1.001 a").hits.map(hit => hit.time)
     == [0, 1, 2, 1_001_000]
 }
 
 test "a pad's name is kept exactly" {
-  expect parse("0 Snare\n1 snare\n2 cajón").map(hit => hit.pad) == ["Snare", "snare", "cajón"]
+  expect parse("0 Snare\n1 snare\n2 cajón").hits.map(hit => hit.pad) == ["Snare", "snare", "cajón"]
 }
 
 test "a bad line is refused, with its number" {
@@ -33,7 +34,7 @@ test "a bad line is refused, with its number" {
 }
 
 test "a recording may last 24 hours and no longer" {
-  expect parse("0 a\n86400 a").size == 2
+  expect parse("0 a\n86400 a").hits.size == 2
   expect parse("86400.000001 a\n0 a") fails BadLine { number: 1, problem: :too_late }
   expect parse("-9e12 a\n9e12 a") fails BadLine { number: 2, problem: :too_late }
 }
@@ -41,7 +42,7 @@ test "a recording may last 24 hours and no longer" {
 type Pad = kick | snare
 
 test "every line gives one hit, in order of time, even a repeated line" (lines: List<(u8, Pad)>) {
-  hits = parse(lines.map(((seconds, pad)) => "{seconds} {pad.name}").join("\n"))
+  hits = parse(lines.map(((seconds, pad)) => "{seconds} {pad.name}").join("\n")).hits
   played = lines.sorted_by(line => line.0)
   expect hits == played.map(((seconds, pad)) => {
     Hit { time: Int(seconds - played[0].0) * 1_000_000, pad: pad.name }
@@ -71,10 +72,10 @@ table Ending   | text: Str {
 test "however the lines end, every hit is read or the recording is refused" {
   lines = List.filled_by(2, _ => (each("0 kick", "0 kick # loud", "# a note"), each(Ending.all)))
   text = lines.map(((line, ending)) => "{line}{ending.text}").join("") + "1 snare"
-  hits = parse(text) catch _ {
+  recorded = parse(text) catch _ {
     expect lines.any(((_, ending)) => not ending.text.ends_with("\n"))
     return
   }
 
-  expect hits.size == text.count("kick") + 1
+  expect recorded.hits.size == text.count("kick") + 1
 }
