@@ -205,43 +205,58 @@ type RestSilence = Int where 700_000 < it <= 10_000_000
 type BreakSilence = Int where 10_000_000 < it <= 60_000_000
 type Session = List<(Silence, Pad)> where it.size <= 16
 
+// Leaves out the options that can't go with the others.
+fn beat_options(tempo: Tempo?, click: ClickTempo?, downbeat: Int?, pickup: Pickup) -> Text {
+  match (click, downbeat, tempo) {
+    (some(bpm), some(micros), _) => "--click {bpm} --downbeat {ClockTime { micros }}"
+    (some(bpm), none, _) => "--click {bpm} --pickup {pickup}"
+    (none, _, some(bpm)) => "--bpm {bpm} --pickup {pickup}"
+    (none, _, none) => "--pickup {pickup}"
+  }
+}
+
 test "each take gets the page that it would get alone, whatever is played in the others" (
   session: Session,
   meter: SmallMeter,
   tempo: Tempo?,
   weight: SmallWeight,
   pickup: SmallPickup,
+  click: ClickTempo?,
+  downbeat: i32?,
 ) with scenarios {
   // Each take is also recorded by itself, on a clock that starts with it.
-  var whole = line(0, "kick"), alone: List<Text> = [line(0, "kick")], now = 0, start = 0
+  var whole = line(0, "kick"), alone: List<Text> = [line(0, "kick")], now = 0
+  var starts: List<Int> = [0]
   for (silence, pad) in session {
     match silence {
       :short(micros) => now += micros
       :rest(micros) => now += micros
       :between_takes(micros) => {
         now += micros
-        start = now
+        starts.push(now)
         alone.push("")
       }
     }
 
     whole.add(line(now, pad.name))
-    alone[alone.size - 1].add(line(now - start, pad.name))
+    alone[alone.size - 1].add(line(now - starts[starts.size - 1], pad.name))
   }
 
-  var options = "--meter {meter} --clutter {weight} --pickup {pickup}"
-  if tempo is some(bpm) { options.add(" --bpm {bpm}") }
-
+  options = "--meter {meter} --clutter {weight}"
   with_tool(() => {
     var pages = List<Text>()
     for index, input in alone {
-      page = run_command(options, input: input).stdout
+      beat_one = downbeat.map(time => time - starts[index])
+      page =
+        run_command("{options} {beat_options(tempo, click, beat_one, pickup)}", input: input).stdout
       expect page.starts_with("{input.lines().size.with_noun("hit", "hits")} in ")
       heading = if alone.size > 1 { "=== take {index + 1} of {alone.size} ===\n\n" } else { "" }
       pages.push(heading + page)
     }
 
-    expect run_command(options, input: whole) == CommandResult { stdout: pages.join("\n") }
+    beats = beat_options(tempo, click, downbeat.map(time => Int(time)), pickup)
+    expect run_command("{options} {beats}", input: whole)
+      == CommandResult { stdout: pages.join("\n") }
   })
 }
 

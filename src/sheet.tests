@@ -1,3 +1,4 @@
+import ./click { ClickTempo }
 import ./fixed_grid
 import ./helpers {
   Pulse, SmallMeter, SmallPickup, SmallWeight, Strokes, flurry, on_beats, on_steady_beats, played,
@@ -212,13 +213,18 @@ fn counted_back(found: [Int], beat_one: Int, first_hit: Int, meter: Meter) -> Li
   beats
 }
 
-// Prints both versions, and checks all that the page says against what was played.
 fn proofread(hits: [Hit], pulse: Pulse, meter: Meter, weight: Weight, pickup: Pickup) {
   rest = hits[if pickup < hits.size { pickup } else { 0 }..]
   found = pulse.beats(rest.map(hit => Hit { ..hit, time: hit.time - rest[0].time }), meter)
   beats = counted_back(found, rest[0].time, hits[0].time, meter)
-  heard = on_beats(hits, found, meter, pickup)
-  page = both_versions(heard, weight)
+  page = both_versions(on_beats(hits, found, meter, pickup), weight)
+  bar_count = read_page(page, hits, beats, meter, weight)
+  minutes = F64(beats[bar_count * meter] - beats[0]) / 60e6
+  expect page.lines()[0].contains("about {(F64(bar_count * meter) / minutes).to_fixed(0)} beats")
+}
+
+// Checks all that the page says against what was played, and returns how many bars it has.
+fn read_page(page: Str, hits: [Hit], beats: [Int], meter: Meter, weight: Weight) -> Int {
   [title, snapped, searched, scores] =
     page.split_text("\n== ").list() else panic("expected two versions and their scores")
 
@@ -229,8 +235,6 @@ fn proofread(hits: [Hit], pulse: Pulse, meter: Meter, weight: Weight, pickup: Pi
     blocks = section.split_text("\n\n").list()
     bars = blocks[1..]
     expect title.starts_with("{hits.size.with_noun("hit", "hits")} in {bars.size} bar")
-    minutes = F64(beats[bars.size * meter] - beats[0]) / 60e6
-    expect title.contains("about {(F64(bars.size * meter) / minutes).to_fixed(0)} beats")
 
     var listener = Listener { unheard: hits, beats, meter, weight }, tallies = List<Tally>()
     for index, bar in bars { tallies.push(listener.read_bar(index, bar)) }
@@ -250,6 +254,8 @@ fn proofread(hits: [Hit], pulse: Pulse, meter: Meter, weight: Weight, pickup: Pi
       == "{name} {shown(error)} {clutter} {triplets} {shown(combined[at])}"
     expect combined[at] < combined[0] or (combined[at] == combined[0] and triplets == 0)
   }
+
+  searched.count("\nbar ")
 }
 
 test "the printed page has full bars and every hit, and earns its scores" (
@@ -266,4 +272,74 @@ test "so does a long, busy page, with the most ornate notation and the plainest"
   pulse = each(Pulse.found, :uneven([410_003, 1_250_000, 777_777]))
   (meter, weight) = each((4, 0), (7, 1), (3, 10), (32, 30), (1, 10_000))
   proofread(flurry(meter, 300), pulse, meter, weight, each(0, 40))
+}
+
+// When a quarter of a click's beat falls, counting from the downbeat.
+fn quarter_time(tempo: ClickTempo, downbeat: Int, quarter: Int) -> Int {
+  [start, end] = [0, 1].map(step => {
+    exact = (quarter.floor_div(4) + step) * 60_000_000 * 100
+    is_nearer_next = 2 * exact.floor_mod(tempo.hundredths) >= tempo.hundredths
+    downbeat + exact.floor_div(tempo.hundredths) + if is_nearer_next { 1 } else { 0 }
+  }) else panic("a beat has two ends")
+
+  start + (end - start) * quarter.floor_mod(4) / 4
+}
+
+fn nearest_quarter(tempo: ClickTempo, downbeat: Int, time: Int) -> Int {
+  guess = (time - downbeat) * tempo.hundredths / 1_500_000_000
+  List
+      .filled_by(7, step => guess + step - 3)
+      .min_by(quarter => ((quarter_time(tempo, downbeat, quarter) - time).abs(), -quarter))
+    else panic("there are seven")
+}
+
+fn own_downbeat(tempo: ClickTempo, hits: [Hit]) -> Int {
+  tried = Int(hits[0].time)
+  var late = List<Int>()
+  for hit in hits {
+    quarter = nearest_quarter(tempo, tried, hit.time)
+    if quarter % 4 == 0 { late.push(hit.time - quarter_time(tempo, tried, quarter)) }
+  }
+
+  middle = late.filter(value => 2 * late.count(other => other <= value) >= late.size).min()
+  tried + (middle else panic("the first hit is on a beat"))
+}
+
+fn proofread_to_click(
+  hits: [Hit],
+  tempo: ClickTempo,
+  given: Int?,
+  meter: Meter,
+  weight: Weight,
+  pickup: Pickup,
+) {
+  downbeat = given else own_downbeat(tempo, hits[if pickup < hits.size { pickup } else { 0 }..])
+  first = nearest_quarter(tempo, downbeat, hits[0].time).floor_div(4 * meter) * 4 * meter
+  last = nearest_quarter(tempo, downbeat, hits[hits.size - 1].time)
+  beats = List.filled_by((last - first) / 4 + 2 * meter + 2, beat => {
+    quarter_time(tempo, downbeat, first + 4 * beat)
+  })
+
+  heard = Performance.to_click(hits, meter, tempo, given.map(time => i128(time)), pickup)
+  page = both_versions(heard, weight)
+  _ = read_page(page, hits, beats, meter, weight)
+  expect page.lines()[0].ends_with(", to a click of {F64(tempo.hundredths) / 100.0} beats a minute")
+}
+
+test "so does a page that's played to a click" (
+  strokes: Strokes,
+  tempo: ClickTempo,
+  downbeat: i32?,
+  meter: SmallMeter,
+  weight: SmallWeight,
+  pickup: SmallPickup,
+) {
+  proofread_to_click(played(strokes), tempo, downbeat.map(time => Int(time)), meter, weight, pickup)
+}
+
+test "and a long, loose one, wherever its downbeat is" {
+  (hundredths, meter, weight) =
+    each((2000, 4, 0), (9250, 3, 10), (20_480, 7, 30), (39_999, 1, 1000))
+  (downbeat, pickup) = each((none, 0), (none, 40), (some(1), 0), (some(-86_400_000_001), 0))
+  proofread_to_click(flurry(meter, 300), ClickTempo { hundredths }, downbeat, meter, weight, pickup)
 }
