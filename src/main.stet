@@ -1,5 +1,5 @@
 // drumscribe [--meter BEATS] [--bpm TEMPO | --click TEMPO [--downbeat SECONDS]] [--clutter MS]
-//   [--pickup HITS] [FILE]
+//   [--pickup HITS] [--timing MS] [FILE]
 import cli
 import io
 import system
@@ -14,17 +14,19 @@ import ./search
 import ./sheet { Page, Version }
 import ./span { Meter }
 import ./takes
+import ./timing { Tolerance }
 
 // Writes drum hits as notation. Each line of FILE or standard input is a hit, such as
 // `1.250 snare`.
 data Options {
   file: cli.FileOrDash?,
-  meter: Meter = 4,      // the beats in a bar
-  tempo: Tempo?,         // roughly the starting tempo, if the guess is wrong
-  click: ClickTempo?,    // the exact tempo of the metronome that you played to
-  downbeat: ClockTime?,  // a time in the recording when the click played beat one
-  weight: Weight = 10,   // how much timing error is as bad as a point of clutter
-  pickup: Pickup = 0,    // how many hits of each take come before beat one
+  meter: Meter = 4,       // the beats in a bar
+  tempo: Tempo?,          // roughly the starting tempo, if the guess is wrong
+  click: ClickTempo?,     // the exact tempo of the metronome that you played to
+  downbeat: ClockTime?,   // a time in the recording when the click played beat one
+  weight: Weight = 10,    // how much timing error is as bad as a point of clutter
+  pickup: Pickup = 0,     // how many hits of each take come before beat one
+  tolerance: Tolerance?,  // mark the hits that are more than this early or late
 }
   where click is none or tempo is none, "--click can't be given with --bpm",
     downbeat is none or click is not none, "--downbeat needs --click",
@@ -37,7 +39,8 @@ Options is cli.Cli {
   click as "--click TEMPO",
   downbeat as "--downbeat SECONDS",
   weight as "--clutter MS",
-  pickup as "--pickup HITS"
+  pickup as "--pickup HITS",
+  tolerance as "--timing MS"
 }
 
 fn read_input(file: cli.FileOrDash?) -> Text {
@@ -100,6 +103,7 @@ fn write_page(hits: [Hit], start: ClockTime, options: Options) -> Page {
       name: "new",
       method: "divided into twos and threes",
       written: search.write(heard, options.weight),
+      tolerance: options.tolerance,
     },
   ]
 

@@ -763,3 +763,23 @@ test "--downbeat is a time, and needs --click and no pickup" with scenarios {
     expect run_command("--click 120 --downbeat -.5 --pickup 0 triplet.txt").exit_code == 0
   })
 }
+
+test "--timing signs the new version's hits, in time order within a cell" with scenarios {
+  with_tool(() => {
+    input = "0.525 snare\n0.5 snare\n0.475 snare\n0.02 hat\n-0.020001 kick\n"
+    page = run_command("--click 120 --downbeat 0 --meter 2 --timing 20", input: input).stdout
+    blocks = page.split_text("\n\n").list()
+    expect blocks[2].ends_with("hat     x  .\nkick    x  .\nsnare   .  x3")
+    expect blocks[4].ends_with("hat     x   .\nkick    x-  .\nsnare   .   x3-+")
+  })
+}
+
+test "--timing is a whole number from 0 to 1000" with scenarios {
+  with_tool(() => {
+    for limit in [0, 1000] {
+      expect run_command("--timing {limit} triplet.txt").exit_code == 0
+    }
+
+    for bad in ["1001", "-1", "1.5", "soon", ""] { expect_bad_option("--timing {bad}", "--timing") }
+  })
+}

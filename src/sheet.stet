@@ -4,8 +4,14 @@ import ./notation { Bar, Notation, Note }
 import ./performance { Performance }
 import ./score { Weight }
 import ./span { Meter, beat_ticks }
+import ./timing { Tolerance }
 
-pub data Version { name: Text, method: Text, written: Notation }
+pub data Version {
+  name: Text,
+  method: Text,
+  written: Notation,
+  tolerance: Tolerance? = none,  // if its timing is to be shown
+}
 
 // One take, and the ways that it's written.
 pub data Page { heard: Performance, versions: List<Version> }
@@ -30,7 +36,8 @@ fn page_text(heard: Performance, versions: [Version], weight: Weight) -> Text {
     out.add("== {version.name}: {version.method} ==\n\n")
     for index, bar in version.written.bars[..bar_count] {
       combined = score.of_notes(heard, bar.notes).combined(weight)
-      out.add("bar {index + 1}, score {milliseconds(combined)}\n{staff(heard, bar)}\n")
+      out.add("bar {index + 1}, score {milliseconds(combined)}\n")
+      out.add("{staff(heard, bar, version.tolerance)}\n")
     }
   }
 
@@ -58,13 +65,13 @@ fn pace(heard: Performance, bar_count: Size) -> Text {
   "at about {tempo.to_fixed(0)}"
 }
 
-fn staff(heard: Performance, bar: Bar) -> Text {
+fn staff(heard: Performance, bar: Bar, tolerance: Tolerance?) -> Text {
   var rows: List<List<Text>> = [
     row("beat", bar, index => beat_number(bar.notes[index], heard.meter)),
     ["length"] + bar.notes.map(length),
   ]
-  for (pad, counts) in hit_counts(heard, bar) {
-    rows.push(row(pad, bar, index => note_head(counts[index])))
+  for (pad, cells) in pad_cells(heard, bar, tolerance) {
+    rows.push(row(pad, bar, index => note_head(cells[index])))
   }
 
   unicode.format_table(rows, [])
@@ -77,16 +84,24 @@ fn row(label: Str, bar: Bar, cell: fn(Int) -> Text) -> List<Text> {
   cells
 }
 
-// Returns each pad that's played in the bar, by name, with how often each note hits it.
-fn hit_counts(heard: Performance, bar: Bar) -> List<(Text, List<Int>)> {
-  var by_pad = Map<Text, List<Int>>()
+// One pad's hits on one note, with the signs of those that are early or late.
+data Cell { hit_count: Int = 0, signs: Text = "" }
+
+// Returns each pad that's played in the bar, by name, with a cell for each note.
+fn pad_cells(heard: Performance, bar: Bar, tolerance: Tolerance?) -> List<(Text, List<Cell>)> {
+  var by_pad = Map<Text, List<Cell>>()
   for index, note in bar.notes {
     for hit in heard.hits[note.first..note.end] {
-      by_pad.get_or_insert_by(hit.pad, () => List.filled(bar.notes.size, 0))[index] += 1
+      edit cell =
+        by_pad.get_or_insert_by(hit.pad, () => List.filled(bar.notes.size, Cell {}))[index]
+      cell.hit_count += 1
+      if tolerance is some(limit) {
+        cell.signs.add(timing.judge(timing.lateness(heard, note, hit), limit).sign)
+      }
     }
   }
 
-  by_pad.map((pad, counts) => (pad, counts)).sorted()
+  by_pad.map((pad, cells) => (pad, cells)).sorted_by(((pad, _)) => pad[..])
 }
 
 fn beat_number(note: Note, meter: Meter) -> Text {
@@ -101,11 +116,11 @@ fn length(note: Note) -> Text {
   "{opening(note)}{note.span.value}{rest_mark}{"]".repeat(note.span.closes)}"
 }
 
-fn note_head(hit_count: Int) -> Text {
-  match hit_count {
+fn note_head(cell: Cell) -> Text {
+  match cell.hit_count {
     0 => "."
-    1 => "x"
-    else => "x{hit_count}"
+    1 => "x{cell.signs}"
+    else => "x{cell.hit_count}{cell.signs}"
   }
 }
 

@@ -15,7 +15,7 @@ test "a bar shows its beats, triplets, rests, flams and pads" {
   for index, count in [2, 0, 1] { draft.add(half.part(0, 2).part(index, 3), count) }
   draft.add(half.part(1, 2), 2)
 
-  expect staff(heard, Bar { notes: draft.notes }) == """
+  expect staff(heard, Bar { notes: draft.notes }, none) == """
     beat      1           2
     length  3[8   8r  8]  4
     kick      .   .   .   x
