@@ -22,7 +22,7 @@ with `#` starts a comment, so `tom#2` is a pad, but `tom #2` is just `tom`.
 | `--downbeat SECONDS` | placed by each take | A time when the click played beat one, on the recording's clock. It may be before, among or after the hits, and holds for every take. It needs `--click`, and can't be given with a `--pickup` above 0. |
 | `--clutter MS` | 10 | How many milliseconds of error are as bad as a point of clutter. Raise it for plainer notation. |
 | `--pickup HITS` | 0 | How many hits of each take come before beat one, from 0 to 1000. Hits at the same instant each count. They're written in whole bars, which are counted back at the tempo of the first beat, or of the click. A take with no more hits than this has no pickup. |
-| `--timing MS` | none | Marks the hits that are more than this many milliseconds early or late, from 0 to 1000. It works with or without a click. |
+| `--timing MS` | none | Marks the hits that are more than this many milliseconds early or late, from 0 to 1000, and adds a table of your timing. It works with or without a click. |
 
 It exits with 1 for a recording that it can't use, and 2 for a bad option or a failed read or write.
 
@@ -81,6 +81,18 @@ how many milliseconds each hit is from where it's written. The **clutter** adds 
 A hit's **lateness** is its time minus its note's time in the new version. With `--timing MS`, a hit
 there that's more than MS early is `x-`, and one that's more than MS late is `x+`. Hits that share a
 cell each add their sign, in time order, as in `x2-+`.
+
+Each take's page then ends with a table:
+
+              hits  early  late  average  error  worst  bar
+    hat          5      1     0    -14.6   73.0  -21.0    1
+    kick         3      1     1     -6.3   61.0  -30.0    2
+    snare        5      2     1     -4.4   72.7  -25.0    1
+    all pads    13      4     2     -8.8  206.7  -30.0    2
+
+`early` and `late` count the signs. `average` is the hits' mean lateness in milliseconds, and `error`
+adds up their distances. `worst` is the lateness of the furthest hit, or the first played of a tie,
+and `bar` is where that's written.
 
 **A hit that's loose enough to be written on another note is judged against that note.** So a very
 late eighth may show as an early sixteenth, or as one that's on time.

@@ -28,7 +28,7 @@ pub fn text(pages: [Page], weight: Weight) -> Text {
   out
 }
 
-// Returns each version in turn, and then a table of their scores.
+// Returns each version in turn, and then a table of their scores, and any timing.
 fn page_text(heard: Performance, versions: [Version], weight: Weight) -> Text {
   bar_count = shown_bar_count(versions)
   var out = "{summary(heard, bar_count)}\n\n"
@@ -41,7 +41,14 @@ fn page_text(heard: Performance, versions: [Version], weight: Weight) -> Text {
     }
   }
 
-  out + score_table(heard, versions, bar_count, weight)
+  out.add(score_table(heard, versions, bar_count, weight))
+  for version in versions {
+    if version.tolerance is some(tolerance) {
+      out.add("\n{timing_table(timing.report(heard, version.written, tolerance))}")
+    }
+  }
+
+  out
 }
 
 // The page ends with the last bar in which any version has a hit.
@@ -139,6 +146,35 @@ fn score_table(heard: Performance, versions: [Version], bar_count: Size, weight:
 
   "== score: error in ms + {weight} * clutter, and lower is better ==\n\n"
     + unicode.format_table(rows, [:left, :right, :right, :right, :right])
+}
+
+fn timing_table(report: timing.Report) -> Text {
+  var rows: List<List<Text>> = [["", "hits", "early", "late", "average", "error", "worst", "bar"]]
+  rows.append(report.by_pad.map((pad, totals) => timing_row(pad, totals)).sorted())
+  rows.push(timing_row("all pads", report.all_pads))
+
+  "== timing in ms: - is early and + is late ==\n\n"
+    + unicode.format_table(rows, [:left, :right, :right, :right, :right, :right, :right, :right])
+}
+
+fn timing_row(label: Str, totals: timing.Row) -> List<Text> {
+  // Cutting this toward zero never takes it across half of a printed tenth.
+  average = totals.total_lateness / totals.hit_count
+  [
+    label,
+    "{totals.hit_count}",
+    "{totals.early_count}",
+    "{totals.late_count}",
+    signed_milliseconds(average),
+    milliseconds(totals.error),
+    signed_milliseconds(totals.worst.lateness),
+    "{totals.worst.bar + 1}",
+  ]
+}
+
+fn signed_milliseconds(micros: Int) -> Text {
+  digits = milliseconds(micros.abs())
+  if digits == "0.0" { digits } else if micros < 0 { "-{digits}" } else { "+{digits}" }
 }
 
 fn milliseconds(micros: Int) -> Text {

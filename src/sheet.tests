@@ -64,6 +64,14 @@ test milliseconds {
   99_960 => "100.0"
 }
 
+test signed_milliseconds {
+  -50     => "-0.1"
+  -49     => "0.0"
+  49      => "0.0"
+  50      => "+0.1"
+  -12_350 => "-12.4"
+}
+
 // The rest of this file reads a page as README.md says to, with none of the program's code.
 
 // The reader counts in finer steps than the program does, so that it would notice a stray length.
