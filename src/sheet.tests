@@ -1,8 +1,8 @@
 import ./click { ClickTempo }
 import ./fixed_grid
 import ./helpers {
-  Pulse, SmallMeter, SmallPickup, SmallWeight, Strokes, flurry, on_beats, on_steady_beats, played,
-  taps,
+  Pad, Pulse, SmallMeter, SmallPickup, SmallWeight, Strokes, flurry, on_beats, on_steady_beats,
+  played, taps,
 }
 import ./performance { Pickup }
 import ./recording { Hit }
@@ -39,10 +39,10 @@ fn printed_lengths(times: [Int], meter: Meter, weight: Weight = 10) -> List<Text
   })
 }
 
-fn both_versions(heard: Performance, weight: Weight) -> Text {
+fn both_versions(heard: Performance, weight: Weight, tolerance: Tolerance? = none) -> Text {
   versions = [
     Version { name: "old", method: "any", written: fixed_grid.write(heard) },
-    Version { name: "new", method: "any", written: search.write(heard, weight) },
+    Version { name: "new", method: "any", written: search.write(heard, weight), tolerance },
   ]
   page_text(heard, versions, weight)
 }
@@ -71,6 +71,8 @@ test signed_milliseconds {
   50      => "+0.1"
   -12_350 => "-12.4"
 }
+
+type SmallTolerance = Int where 0 <= it <= 60
 
 // The rest of this file reads a page as README.md says to, with none of the program's code.
 
@@ -154,6 +156,9 @@ data Tally { error: Int = 0, clutter: Int = 0, triplets: Int = 0 }
 
 fn shown(micros: Int) -> Text { ((F64(micros) / 100.0).round() / 10.0).to_fixed(1) }
 
+// When a hit was played, and when and where it's written.
+data Mark { pad: Text, time: Int, written_time: Int, bar_number: Int }
+
 // Follows one version with the recording, and pairs each pad's marks with its hits in order.
 data Listener {
   unheard: List<Hit>,
@@ -161,7 +166,7 @@ data Listener {
   meter: Meter,
   weight: Weight,
   note_times: List<Int> = [],
-  pairs: List<(Int, Int)> = [],  // when each hit was played, and when it's written
+  marks: List<Mark> = [],  // in the order that they're printed
 }
 
 // Written times are rounded down to a microsecond.
@@ -198,7 +203,7 @@ fn Listener.read_bar(edit self, index: Int, bar: Str) -> Tally {
       for stroke in 0..count {
         next = @unheard.find_where(hit => hit.pad == pad) else panic("{pad} has an extra mark")
         time = Int(@unheard.remove(next).time)
-        @pairs.push((time, times[at]))
+        @marks.push(Mark { pad, time, written_time: times[at], bar_number: index + 1 })
         tally.error += (time - times[at]).abs()
         if stroke > 0 { tally.clutter += 3 }
         is_silent[at] = false
@@ -221,18 +226,95 @@ fn counted_back(found: [Int], beat_one: Int, first_hit: Int, meter: Meter) -> Li
   beats
 }
 
-fn proofread(hits: [Hit], pulse: Pulse, meter: Meter, weight: Weight, pickup: Pickup) {
+// A page's words, line by line.
+fn words_of(page: Str) -> List<Text> { page.lines().map(line => line.words().list().join(" ")) }
+
+fn shown_with_sign(micros: Int, count: Int) -> Text {
+  tenths = micros.mul_div(1, 100 * count, :half_up) else panic("there are no hits")
+  "{["-", "", "+"][tenths.sign() + 1]}{shown(100 * tenths.abs())}"
+}
+
+fn expected_timing(label: Str, marks: [Mark], tolerance: Tolerance) -> Text {
+  in_order = marks.sorted_by(mark => mark.time)
+  offsets = in_order.map(mark => mark.time - mark.written_time)
+  var worst = 0
+  for at, offset in offsets {
+    if offset.abs() > offsets[worst].abs() { worst = at }
+  }
+
+  early = offsets.count(offset => -offset > 1000 * tolerance)
+  late = offsets.count(offset => offset > 1000 * tolerance)
+  "{label} {marks.size} {early} {late} {shown_with_sign(offsets.sum(), marks.size)} "
+    + "{shown(offsets.sum(offset => offset.abs()))} {shown_with_sign(offsets[worst], 1)} "
+    + "{in_order[worst].bar_number}"
+}
+
+// Asking for the timing adds the new version's signs and a table, and changes nothing else.
+fn check_timing(
+  plain: Str,
+  heard: Performance,
+  weight: Weight,
+  tolerance: Tolerance,
+  marks: [Mark],
+) {
+  var expected = List<Text>(), is_new = false, next = 0
+  for line in plain.lines() {
+    if line.starts_with("== ") { is_new = line.starts_with("== new") }
+    var words: List<Text> = line.words().map(word => Text(word))
+    for edit word in words {
+      if not (is_new and word.starts_with("x")) { continue }
+      for _ in 0..stroke_count(word) {
+        offset = marks[next].time - marks[next].written_time
+        if offset.abs() > 1000 * tolerance {
+          word.add(if offset < 0 { "-" } else { "+" })
+        }
+
+        next += 1
+      }
+    }
+
+    expected.push(words.join(" "))
+  }
+
+  expected.extend(["", "== timing in ms: - is early and + is late ==", ""])
+  expected.push("hits early late average error worst bar")
+  for pad in Pad.all {
+    own = marks.filter(mark => mark.pad == pad.name)
+    if not own.is_empty() { expected.push(expected_timing(pad.name, own, tolerance)) }
+  }
+
+  expected.push(expected_timing("all pads", marks, tolerance))
+  expect words_of(both_versions(heard, weight, tolerance)) == expected
+}
+
+fn proofread(
+  hits: [Hit],
+  pulse: Pulse,
+  meter: Meter,
+  weight: Weight,
+  pickup: Pickup,
+  tolerance: Tolerance,
+) {
   rest = hits[if pickup < hits.size { pickup } else { 0 }..]
   found = pulse.beats(rest.map(hit => Hit { ..hit, time: hit.time - rest[0].time }), meter)
   beats = counted_back(found, rest[0].time, hits[0].time, meter)
-  page = both_versions(on_beats(hits, found, meter, pickup), weight)
-  bar_count = read_page(page, hits, beats, meter, weight)
+  heard = on_beats(hits, found, meter, pickup)
+  (title, bar_count) = read_page(heard, hits, beats, meter, weight, tolerance)
   minutes = F64(beats[bar_count * meter] - beats[0]) / 60e6
-  expect page.lines()[0].contains("about {(F64(bar_count * meter) / minutes).to_fixed(0)} beats")
+  expect title.contains("about {(F64(bar_count * meter) / minutes).to_fixed(0)} beats")
 }
 
-// Checks all that the page says against what was played, and returns how many bars it has.
-fn read_page(page: Str, hits: [Hit], beats: [Int], meter: Meter, weight: Weight) -> Int {
+// Prints both versions, and checks all that the page says against what was played. Returns its
+// first line, and how many bars it has.
+fn read_page(
+  heard: Performance,
+  hits: [Hit],
+  beats: [Int],
+  meter: Meter,
+  weight: Weight,
+  tolerance: Tolerance,
+) -> (Text, Int) {
+  page = both_versions(heard, weight)
   [title, snapped, searched, scores] =
     page.split_text("\n== ").list() else panic("expected two versions and their scores")
 
@@ -250,9 +332,12 @@ fn read_page(page: Str, hits: [Hit], beats: [Int], meter: Meter, weight: Weight)
 
     // Each hit is on its nearest note, and halfway goes to the later. None belongs after the page.
     listener.note_times.push(beats[bars.size * meter])
-    for (time, written_time) in listener.pairs {
-      expect listener.note_times.min_by(note => ((note - time).abs(), -note)) == written_time
+    for mark in listener.marks {
+      expect listener.note_times.min_by(note => ((note - mark.time).abs(), -note))
+        == mark.written_time
     }
+
+    if name == "new" { check_timing(page, heard, weight, tolerance, listener.marks) }
 
     error = tallies.sum(tally => tally.error)
     clutter = tallies.sum(tally => tally.clutter)
@@ -263,7 +348,7 @@ fn read_page(page: Str, hits: [Hit], beats: [Int], meter: Meter, weight: Weight)
     expect combined[at] < combined[0] or (combined[at] == combined[0] and triplets == 0)
   }
 
-  searched.count("\nbar ")
+  (title.trim(), searched.count("\nbar "))
 }
 
 test "the printed page has full bars and every hit, and earns its scores" (
@@ -272,14 +357,15 @@ test "the printed page has full bars and every hit, and earns its scores" (
   meter: SmallMeter,
   weight: SmallWeight,
   pickup: SmallPickup,
+  tolerance: SmallTolerance,
 ) {
-  proofread(played(strokes), pulse, meter, weight, pickup)
+  proofread(played(strokes), pulse, meter, weight, pickup, tolerance)
 }
 
 test "so does a long, busy page, with the most ornate notation and the plainest" {
   pulse = each(Pulse.found, :uneven([410_003, 1_250_000, 777_777]))
   (meter, weight) = each((4, 0), (7, 1), (3, 10), (32, 30), (1, 10_000))
-  proofread(flurry(meter, 300), pulse, meter, weight, each(0, 40))
+  proofread(flurry(meter, 300), pulse, meter, weight, each(0, 40), 15)
 }
 
 // When a quarter of a click's beat falls, counting from the downbeat.
@@ -320,6 +406,7 @@ fn proofread_to_click(
   meter: Meter,
   weight: Weight,
   pickup: Pickup,
+  tolerance: Tolerance,
 ) {
   downbeat = given else own_downbeat(tempo, hits[if pickup < hits.size { pickup } else { 0 }..])
   first = nearest_quarter(tempo, downbeat, hits[0].time).floor_div(4 * meter) * 4 * meter
@@ -329,9 +416,8 @@ fn proofread_to_click(
   })
 
   heard = Performance.to_click(hits, meter, tempo, given.map(time => i128(time)), pickup)
-  page = both_versions(heard, weight)
-  _ = read_page(page, hits, beats, meter, weight)
-  expect page.lines()[0].ends_with(", to a click of {F64(tempo.hundredths) / 100.0} beats a minute")
+  (title, _) = read_page(heard, hits, beats, meter, weight, tolerance)
+  expect title.ends_with(", to a click of {F64(tempo.hundredths) / 100.0} beats a minute")
 }
 
 test "so does a page that's played to a click" (
@@ -341,13 +427,30 @@ test "so does a page that's played to a click" (
   meter: SmallMeter,
   weight: SmallWeight,
   pickup: SmallPickup,
+  tolerance: SmallTolerance,
 ) {
-  proofread_to_click(played(strokes), tempo, downbeat.map(time => Int(time)), meter, weight, pickup)
+  proofread_to_click(
+    played(strokes),
+    tempo,
+    downbeat.map(time => Int(time)),
+    meter,
+    weight,
+    pickup,
+    tolerance,
+  )
 }
 
 test "and a long, loose one, wherever its downbeat is" {
   (hundredths, meter, weight) =
     each((2000, 4, 0), (9250, 3, 10), (20_480, 7, 30), (39_999, 1, 1000))
   (downbeat, pickup) = each((none, 0), (none, 40), (some(1), 0), (some(-86_400_000_001), 0))
-  proofread_to_click(flurry(meter, 300), ClickTempo { hundredths }, downbeat, meter, weight, pickup)
+  proofread_to_click(
+    flurry(meter, 300),
+    ClickTempo { hundredths },
+    downbeat,
+    meter,
+    weight,
+    pickup,
+    15,
+  )
 }
