@@ -103,8 +103,11 @@ two versions end with a spare bar for an early downbeat, which is only printed i
 - Each pad has one hit for each line of the recording that names it.
 - Every hit is in exactly one take, and takes end at just the silences of over 10 seconds. Each take
   has one page, in time order, which holds just its own hits.
-- The hit after a take's pickup, or its first if it has none, was played just on a bar line. Its first
-  hit was played in bar 1, so no bar is added that isn't needed.
+- Without a click, the hit after a take's pickup, or its first if it has none, was played just on a bar
+  line. Its first hit was played in bar 1, so no bar is added that isn't needed.
+- With a click, the beats never drift from it. Each is the click's next, to the nearest microsecond, at
+  the tempo that was given, and counted from `--downbeat` if there is one. Bar 1 is the click's bar
+  that holds the quarter of a beat nearest to the take's first hit.
 - Both versions hold every hit of the take exactly once, pickup or not, in the order of their times.
 - Both have the same number of bars, in the meter that was asked for. Each note lasts as long as it's
   written, and each bar's notes add up to exactly one bar.
@@ -122,16 +125,18 @@ two versions end with a spare bar for an early downbeat, which is only printed i
 The proofs stop at the page's text, at the C module, and at turning a line's digits into a time.
 
 ## What's checked on every run
-Nothing is proved of the C module in legacy/, which runs in a sandbox. A run is refused unless its
-beats rise and cover each take from beat one on, and it snapped every hit, in order, to the nearest
-quarter of a beat.
+Nothing is proved of the C module in legacy/, which runs in a sandbox. A run is refused unless any
+beats that it found rise and cover each take from beat one on, and it snapped every hit, in order, to
+the nearest quarter of a beat.
 
 ## What's only tested
 - Reading the options, the file, its line endings and each line's time, and refusing bad ones.
-- Printing. A test reads whole pages back, on steady, uneven and found beats. From the text, it checks
-  the lengths, brackets, beat row, rest marks and hits, and works out every printed score.
+- Printing. A test reads whole pages back, on steady, uneven and found beats and to a click. From the
+  text, it checks the lengths, brackets, beat row, rest marks and hits, and works out every printed score.
 - That a take gets the page that it would get alone, whatever is played in the others, and its heading.
-- That a page uses the beats that the C module finds without the pickup, and counts back by the first.
+- That a page with no click uses the beats that the C module finds without the pickup, and counts back
+  by the first.
+- Where a take places its own downbeat, and that `--downbeat` is on the same clock as the lines.
 - That a beat's parts are evenly spaced in time, and that each hit is printed on its nearest note.
 - That the old version puts each hit where the C module did, and that the page leaves out only silent
   bars at the end, and their scores.

@@ -55,6 +55,10 @@ pub fn Click.beats(
   meter: Meter,
   spare_beats: Size,
 ) -> List<Int> {
+  claim @has_beats(result, first_hit, meter)
+  claim result.is_sorted() and result.size > spare_beats
+  claim if spare_beats > 0 { last_hit < result[result.size - spare_beats] }
+
   first = @nearest_quarter(first_hit).floor_div(4 * meter) * meter
 
   // Even the last hit may be a little before the first beat.
@@ -62,20 +66,65 @@ pub fn Click.beats(
   List.filled_by(last - first + 1 + spare_beats, index => @beat_time(first + index))
 }
 
+// These are the click's beats, with none left out, from the start of the bar that holds the first
+// hit's nearest quarter of a beat.
+pub spec fn Click.has_beats(self, beats: [Int], first_hit: Int, meter: Meter) -> Bool {
+  opaque
+  any quarter: Int {
+    first = quarter.floor_div(4 * meter) * meter
+    @is_nearest_quarter(quarter, first_hit)
+      and every index, time in beats { @is_beat(first + index, time) }
+  }
+}
+
+// The time is within half a microsecond of `beat` * 60 / tempo seconds from the downbeat, and is
+// the later of two that are. Nothing here is rounded.
+spec fn Click.is_beat(self, beat: Int, time: Int) -> Bool {
+  scale = @tempo.hundredths
+  drift = (time - @downbeat) * scale - beat * 60 * 1_000_000 * 100
+  -scale < 2 * drift <= scale
+}
+
+spec fn Click.exact_beat_time(self, beat: Int) -> Int {
+  opaque
+
+  claim @is_beat(beat, result)
+
+  @downbeat + (2 * beat * 6_000_000_000 + @tempo.hundredths).floor_div(2 * @tempo.hundredths)
+}
+
+spec fn Click.exact_quarter_time(self, quarter: Int) -> Int {
+  start = @exact_beat_time(quarter.floor_div(4))
+  start + (@exact_beat_time(quarter.floor_div(4) + 1) - start) * quarter.floor_mod(4) / 4
+}
+
+// The quarter before this one is no nearer to the time, and the one after it is further.
+spec fn Click.is_nearest_quarter(self, quarter: Int, time: Int) -> Bool {
+  lateness = time - @exact_quarter_time(quarter)
+  -lateness <= time - @exact_quarter_time(quarter - 1)
+    and lateness < @exact_quarter_time(quarter + 1) - time
+}
+
 // It's rounded to a microsecond, halfway to the later.
 fn Click.beat_time(self, beat: Int) -> Int {
+  claim result == @exact_beat_time(beat)
+
   hundredths = @tempo.hundredths
   Int(@downbeat + (2 * i128(beat) * hundred_minutes + hundredths).floor_div(2 * hundredths))
 }
 
 // The last beat that's no later than this time.
 fn Click.beat_at(self, time: Int) -> Int {
+  claim @exact_beat_time(result) <= time < @exact_beat_time(result + 1)
+
   hundredths = @tempo.hundredths
   Int(((2 * (time - @downbeat) + 1) * hundredths - 1).floor_div(2 * hundred_minutes))
 }
 
 // It's rounded down, as it is when a page's hits are snapped.
 fn Click.quarter_time(self, quarter: Int) -> Int {
+  claim result == @exact_quarter_time(quarter)
+
   beat = quarter.floor_div(4)
   start = @beat_time(beat)
   start + (@beat_time(beat + 1) - start) * quarter.floor_mod(4) / 4
@@ -83,7 +132,14 @@ fn Click.quarter_time(self, quarter: Int) -> Int {
 
 // Halfway goes to the later.
 fn Click.nearest_quarter(self, time: Int) -> Int {
+  claim @is_nearest_quarter(result, time)
+
   var quarter = 4 * @beat_at(time)
-  while 2 * time >= @quarter_time(quarter) + @quarter_time(quarter + 1) { quarter += 1 }
+  while 2 * time >= @quarter_time(quarter) + @quarter_time(quarter + 1) {
+    invariant 2 * time >= @exact_quarter_time(quarter - 1) + @exact_quarter_time(quarter)
+
+    quarter += 1
+  }
+
   quarter
 }

@@ -62,7 +62,7 @@ fn run(options: Options) {
       and every index, page in pages {
         page.heard.hits == all_takes[index]
           and page.heard.meter == options.meter
-          and has_right_beats(page.heard, options)
+          and has_right_beats(page.heard, played.start, options)
       }
   }
 
@@ -84,7 +84,7 @@ fn write_page(hits: [Hit], start: ClockTime, options: Options) -> Page {
     result.heard.hits == hits and result.heard.meter == options.meter
   }
 
-  claim if succeeds { has_right_beats(result.heard, options) }
+  claim if succeeds { has_right_beats(result.heard, start, options) }
   claim if succeeds { is_well_written(result, options.weight) }
 
   downbeat = options.downbeat.map(time => i128(time.micros) - start.micros)
@@ -110,9 +110,13 @@ fn write_page(hits: [Hit], start: ClockTime, options: Options) -> Page {
   Page { heard, versions }
 }
 
-spec fn has_right_beats(heard: Performance, options: Options) -> Bool {
-  heard.click?.tempo == options.click
-    and if options.click is none { heard.has_pickup(options.pickup) }
+// A Performance's own claims say that it keeps to its click.
+spec fn has_right_beats(heard: Performance, start: ClockTime, options: Options) -> Bool {
+  match heard.click {
+    some(used) => options.click == used.tempo
+      and if options.downbeat is some(given) { start.micros + used.downbeat == given.micros }
+    none => options.click is none and heard.has_pickup(options.pickup)
+  }
 }
 
 // Both of its versions have every hit and the same bars, and nothing beats the second.

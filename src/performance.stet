@@ -33,6 +33,7 @@ pub type Performance {
   }
   claim every slot in @slots { 0 <= slot * slot_ticks < @bar_count * @bar_ticks() }
   claim every i, slot in @slots { snaps_to(@beats, @hits[i].time, slot * slot_ticks) }
+  claim if @click is some(played_to) { played_to.has_beats(@beats, @hits[0].time, @meter) }
   claim @slots.is_sorted() and @beats.is_sorted() and @bar_count * @meter < @beats.size
 
 pub spec fn in_played_order(hits: [Hit]) -> Bool {
@@ -54,7 +55,7 @@ pub fn Performance.new(
 ) -> Performance {
   require every i in 1..hits.size { hits[i - 1].time <= hits[i].time }
   claim if succeeds { result.hits == old hits and result.meter == meter }
-  claim if succeeds { result.has_pickup(pickup) }
+  claim if succeeds { result.has_pickup(pickup) and result.click is none }
 
   if hits.is_empty() { fail Problem.no_hits }
   times: List<Int> = hits.map(hit => hit.time)
@@ -83,6 +84,11 @@ pub fn Performance.to_click(
 ) -> Performance {
   require every i in 1..hits.size { hits[i - 1].time <= hits[i].time }
   claim if succeeds { result.hits == old hits and result.meter == meter }
+  claim if succeeds {
+    result.click is some(used)
+      and used.tempo == tempo
+      and if downbeat is some(given) { used.downbeat == given }
+  }
 
   if hits.is_empty() { fail Problem.no_hits }
   times: List<Int> = hits.map(hit => hit.time)
@@ -106,6 +112,11 @@ fn snapped(
   source: Click?,
   take beats: List<Int>,
 ) -> Performance {
+  proved require hits.size > 0 and in_played_order(hits)
+  proved require beats.is_sorted() and beats.size > 2 * meter
+  proved require hits[hits.size - 1].time < beats[beats.size - 2 * meter]
+  proved require if source is some(played_to) { played_to.has_beats(beats, hits[0].time, meter) }
+
   closing_beat = beats.size - 2 * meter
   times: List<Int> = hits.map(hit => hit.time)
   slots = OldModule.snap(times, beats)
