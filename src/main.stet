@@ -63,6 +63,7 @@ fn run(options: Options) {
         page.heard.hits == all_takes[index]
           and page.heard.meter == options.meter
           and has_right_beats(page.heard, played.start, options)
+          and page.versions.map(version => version.tolerance) == [none, options.tolerance]
       }
   }
 
@@ -85,6 +86,10 @@ fn write_page(hits: [Hit], start: ClockTime, options: Options) -> Page {
   }
 
   claim if succeeds { has_right_beats(result.heard, start, options) }
+  claim if succeeds {
+    result.versions.map(version => version.tolerance) == [none, options.tolerance]
+  }
+
   claim if succeeds { is_well_written(result, options.weight) }
 
   downbeat = options.downbeat.map(time => i128(time.micros) - start.micros)
