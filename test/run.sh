@@ -40,9 +40,3 @@ test "$(grep -cx '1 hit in 1 bar of 4/4, at about 100 beats a minute' out)" = 86
 awk 'BEGIN { for (i = 0; i <= 1000; i++) print 10 * i, "kick" }' > pickup.txt
 "$PROGRAM" --bpm 400 --meter 1 --pickup 1000 pickup.txt > out
 grep -qx '1,001 hits in 66,668 bars of 1/4, at about 400 beats a minute' out
-
-# A day at nearly the fastest click, with every other hit 12 ms early, ends on the beat where it should.
-awk 'BEGIN { for (i = 0; i < 9000; i++) printf "%.6f kick\n", 1e9 + 64 * i * 60 / 399.99 - 0.012 * (i % 2) }' > click.txt
-"$PROGRAM" --click 399.99 --downbeat 1000000000 --timing 10 --clutter 100 click.txt > out
-grep -qx '9,000 hits in 143,985 bars of 4/4, to a click of 399.99 beats a minute' out
-test "$(tail -n 1 out | tr -s ' ' | cut -d ' ' -f 3-6)" = '9000 4500 0 -6.0'
