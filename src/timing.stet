@@ -90,15 +90,7 @@ fn timed_in_bar(heard: Performance, bar: Bar, index: Int) -> List<TimedHit> {
   claim result.map(hit => hit.pad) == hits_in(bar.notes).map(at => pad_at(heard, at))
   claim error_of(result) == total_cost(heard, 0, bar.notes).combined
 
-  var timed = List<TimedHit>()
-  for count, note in bar.notes {
-    invariant timed.map(hit => hit.pad) == hits_in(bar.notes[..count]).map(at => pad_at(heard, at))
-    invariant error_of(timed) == total_cost(heard, 0, bar.notes[..count]).combined
-
-    timed.append(timed_on_note(heard, note, index))
-  }
-
-  timed
+  bar.notes.flat_map(note => timed_on_note(heard, note, index))
 }
 
 fn timed_on_note(heard: Performance, note: Note, bar: Int) -> List<TimedHit> {
