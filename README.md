@@ -121,8 +121,8 @@ two versions end with a spare bar for an early downbeat, which is only printed i
 - The new version never scores worse than the old, under the `--clutter` that was given. This rests
   on the check of the C module's snapping, below.
 - Writing either version can't go on forever.
-- Only the new version is timed, and only if `--timing` is given. A version's timing counts every hit
-  once in its pad's row and once in `all pads`, whose error is that version's.
+- Only the new version is marked for timing, and only if `--timing` is given. The figures worked out
+  for it count every hit once for its pad and once for all pads, and their total error is its own.
 
 The proofs stop at the page's text, at the C module, and at turning a line's digits into a time.
 
@@ -135,8 +135,8 @@ the nearest quarter of a beat.
 - Reading the options, the file, its line endings and each line's time, and refusing bad ones.
 - Printing. A test reads whole pages back, on steady, uneven and found beats and to a click. From the
   text, it checks the lengths, brackets, beat row, rest marks and hits, and works out every printed score.
-- The timing's signs, the rest of its table, and that asking for it changes no note and no score. The
-  same test works them out from the page without timing.
+- The timing's signs, its other figures, its printed table, and that asking for it changes no note and
+  no score. The same test works them out from the page without timing.
 - That a take gets the page that it would get alone, whatever is played in the others, and its heading.
 - That a page with no click uses the beats that the C module finds without the pickup, and counts back
   by the first.
