@@ -15,6 +15,8 @@ None.
 7. With a click, the beats never drift from it, however long or loosely I play.
 8. The timing counts every hit once, and its total error is the new version's. Asking for it changes
    no note and no score.
+9. Dots are only a shorter spelling. Asking for them moves no hit, and changes no score and no figure
+   in the timing table. If I don't ask, there are none.
 
 ## Other rules
 - Lines may come in any order. Times may start anywhere, and are rounded to a microsecond before
@@ -25,7 +27,9 @@ None.
 - A recording may last 24 hours at most, including its breaks.
 - Division starts from the fewest whole, half and quarter notes that fill the bar, longest first. So
   three beats are 2 + 1 and not a triplet, and a triplet never crosses those groups or a bar line.
-- There are no dots or ties, and no note is shorter than a 64th.
+- There are no ties, and no note is shorter than a 64th.
+- A dot never reaches across a bar line or a triplet's bracket, since the bar or the triplet would no
+  longer add up. It may reach across the groups that division starts from, so `2 4r` in 3/4 is `2.`.
 - A hit always goes to the note that starts nearest to it, even in the next bar, and even if splitting
   a flam would score better. Halfway goes to the later.
 - The C module in legacy/ is the old module, and there's no other. It snaps a hit to its nearest
