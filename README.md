@@ -23,6 +23,7 @@ with `#` starts a comment, so `tom#2` is a pad, but `tom #2` is just `tom`.
 | `--clutter MS` | 10 | How many milliseconds of error are as bad as a point of clutter. Raise it for plainer notation. |
 | `--pickup HITS` | 0 | How many hits of each take come before beat one, from 0 to 1000. Hits at the same instant each count. They're written in whole bars, which are counted back at the tempo of the first beat, or of the click. A take with no more hits than this has no pickup. |
 | `--timing MS` | none | Marks the hits that are more than this many milliseconds early or late, from 0 to 1000, and adds a table of your timing. It works with or without a click. |
+| `--dots` | off | Writes a note and a rest of the next shorter value as one dotted note, so `8 16r 16` becomes `8. 16`. It takes no value, goes with any other option, and changes no hit, score or timing. |
 
 It exits with 1 for a recording that it can't use, and 2 for a bad option or a failed read or write.
 
@@ -76,6 +77,24 @@ how many milliseconds each hit is from where it's written. The **clutter** adds 
 | one that's in a triplet longer than a beat | 1 |
 | triplet | 1 |
 | extra hit of one pad on one note | 3 |
+
+## Dots
+A dot after a note's number makes it half as long again, so `8.` lasts as long as `8 16r`. In a pad's
+row, `.` still means no hit. With `--dots`, in both versions, a note that's followed at once by a rest
+of the next shorter value takes in that rest, whose column goes, along with any beat number above it.
+
+| Without | With `--dots` | Why |
+|-|-|-|
+| `2 4r 4` | `2. 4` | |
+| `8 16r 16` | `8. 16` | |
+| `3[8 8 16r 16]` | `3[8 8. 16]` | |
+| `4 8r 16r 16` | `4. 16r 16` | A note gets one dot at most. |
+| `8r 16r 16` | the same | Rests aren't dotted. |
+| `8r 8 16r 16 8`, from a beat | the same | A rest on a beat is only taken in by a note that starts on a beat too. |
+| `8 3[16r 16 16]` | the same | A dot never reaches across a triplet's bracket, or a bar line. |
+
+It's only a shorter spelling. The same divisions are chosen, and a dotted note has the clutter of the
+note and the rest that it stands for.
 
 ## Timing
 A hit's **lateness** is its time minus its note's time in the new version. With `--timing MS`, a hit

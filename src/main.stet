@@ -1,5 +1,5 @@
 // drumscribe [--meter BEATS] [--bpm TEMPO | --click TEMPO [--downbeat SECONDS]] [--clutter MS]
-//   [--pickup HITS] [--timing MS] [FILE]
+//   [--pickup HITS] [--timing MS] [--dots] [FILE]
 import cli
 import io
 import system
@@ -27,6 +27,7 @@ data Options {
   weight: Weight = 10,    // how much timing error is as bad as a point of clutter
   pickup: Pickup = 0,     // how many hits of each take come before beat one
   tolerance: Tolerance?,  // mark the hits that are more than this early or late
+  has_dots: Bool,         // write dotted notes, so that `8 16r 16` becomes `8. 16`
 }
   where click is none or tempo is none, "--click can't be given with --bpm",
     downbeat is none or click is not none, "--downbeat needs --click",
@@ -40,7 +41,8 @@ Options is cli.Cli {
   downbeat as "--downbeat SECONDS",
   weight as "--clutter MS",
   pickup as "--pickup HITS",
-  tolerance as "--timing MS"
+  tolerance as "--timing MS",
+  has_dots as "--dots"
 }
 
 fn read_input(file: cli.FileOrDash?) -> Text {
@@ -53,12 +55,13 @@ type NotText {}
 
 fn run(options: Options) {
   // There's a page for each take of the hits that were read, under the options that were given.
-  claim before sheet.text(pages, weight) {
+  claim before sheet.text(pages, weight, has_dots) {
     last recording.parse returned played
       and last takes.split returned all_takes
       and takes.are_takes_of(all_takes, played.hits)
       and pages.size == all_takes.size
       and weight == options.weight
+      and has_dots == options.has_dots
       and every index, page in pages {
         page.heard.hits == all_takes[index]
           and page.heard.meter == options.meter
@@ -67,7 +70,7 @@ fn run(options: Options) {
       }
   }
 
-  claim before sheet.text(pages, weight) {
+  claim before sheet.text(pages, weight, _) {
     every page in pages { is_well_written(page, weight) }
   }
 
@@ -76,7 +79,7 @@ fn run(options: Options) {
 
   recorded = recording.parse(read_input(options.file))
   pages = takes.split(recorded.hits).map(played => write_page(played, recorded.start, options))
-  io.write_stdout(sheet.text(pages, options.weight))
+  io.write_stdout(sheet.text(pages, options.weight, options.has_dots))
 }
 
 // It's given just one take's hits, so that no other take can change the page.

@@ -1,5 +1,6 @@
 // Prints notations as text, with a column for each note and a row for each pad.
 import unicode
+import ./dots
 import ./notation { Bar, Notation, Note }
 import ./performance { Performance }
 import ./score { Weight }
@@ -17,19 +18,19 @@ pub data Version {
 pub data Page { heard: Performance, versions: List<Version> }
 
 // Returns each page in turn, under a heading if there are several.
-pub fn text(pages: [Page], weight: Weight) -> Text {
+pub fn text(pages: [Page], weight: Weight, has_dots: Bool) -> Text {
   var out = ""
   for index, page in pages {
     if index > 0 { out.add("\n") }
     if pages.size > 1 { out.add("=== take {index + 1} of {pages.size} ===\n\n") }
-    out.add(page_text(page.heard, page.versions, weight))
+    out.add(page_text(page.heard, page.versions, weight, has_dots))
   }
 
   out
 }
 
 // Returns each version in turn, and then a table of their scores, and any timing.
-fn page_text(heard: Performance, versions: [Version], weight: Weight) -> Text {
+fn page_text(heard: Performance, versions: [Version], weight: Weight, has_dots: Bool) -> Text {
   bar_count = shown_bar_count(versions)
   var out = "{summary(heard, bar_count)}\n\n"
   for version in versions {
@@ -37,7 +38,7 @@ fn page_text(heard: Performance, versions: [Version], weight: Weight) -> Text {
     for index, bar in version.written.bars[..bar_count] {
       combined = score.of_notes(heard, bar.notes).combined(weight)
       out.add("bar {index + 1}, score {milliseconds(combined)}\n")
-      out.add("{staff(heard, bar, version.tolerance)}\n")
+      out.add("{staff(heard, bar, version.tolerance, has_dots)}\n")
     }
   }
 
@@ -72,35 +73,43 @@ fn pace(heard: Performance, bar_count: Size) -> Text {
   "at about {tempo.to_fixed(0)}"
 }
 
-fn staff(heard: Performance, bar: Bar, tolerance: Tolerance?) -> Text {
+fn staff(heard: Performance, bar: Bar, tolerance: Tolerance?, has_dots: Bool) -> Text {
+  columns = dots.spell(bar.notes, has_dots)
   var rows: List<List<Text>> = [
-    row("beat", bar, index => beat_number(bar.notes[index], heard.meter)),
-    ["length"] + bar.notes.map(length),
+    row("beat", columns, index => beat_number(columns[index].note, heard.meter)),
+    ["length"] + columns.map(length),
   ]
-  for (pad, cells) in pad_cells(heard, bar, tolerance) {
-    rows.push(row(pad, bar, index => note_head(cells[index])))
+  for (pad, cells) in pad_cells(heard, columns, tolerance) {
+    rows.push(row(pad, columns, index => note_head(cells[index])))
   }
 
   unicode.format_table(rows, [])
 }
 
 // Each cell is indented past any brackets, to line up with its note's number.
-fn row(label: Str, bar: Bar, cell: fn(Int) -> Text) -> List<Text> {
+fn row(label: Str, columns: [dots.Column], cell: fn(Int) -> Text) -> List<Text> {
   var cells: List<Text> = [label]
-  for index, note in bar.notes { cells.push(" ".repeat(opening(note).size) + cell(index)) }
+  for index, column in columns {
+    cells.push(" ".repeat(opening(column.note).size) + cell(index))
+  }
+
   cells
 }
 
 // One pad's hits on one note, with the signs of those that are early or late.
 data Cell { hit_count: Int = 0, signs: Text = "" }
 
-// Returns each pad that's played in the bar, by name, with a cell for each note.
-fn pad_cells(heard: Performance, bar: Bar, tolerance: Tolerance?) -> List<(Text, List<Cell>)> {
+// Returns each pad that's played in the bar, by name, with a cell for each column.
+fn pad_cells(
+  heard: Performance,
+  columns: [dots.Column],
+  tolerance: Tolerance?,
+) -> List<(Text, List<Cell>)> {
   var by_pad = Map<Text, List<Cell>>()
-  for index, note in bar.notes {
+  for index, column in columns {
+    note = column.note
     for hit in heard.hits[note.first..note.end] {
-      edit cell =
-        by_pad.get_or_insert_by(hit.pad, () => List.filled(bar.notes.size, Cell {}))[index]
+      edit cell = by_pad.get_or_insert_by(hit.pad, () => List.filled(columns.size, Cell {}))[index]
       cell.hit_count += 1
       if tolerance is some(limit) {
         cell.signs.add(timing.judge(timing.lateness(heard, note, hit), limit).sign)
@@ -118,9 +127,11 @@ fn beat_number(note: Note, meter: Meter) -> Text {
 
 fn opening(note: Note) -> Text { "3[".repeat(note.span.opens) }
 
-fn length(note: Note) -> Text {
+fn length(column: dots.Column) -> Text {
+  note = column.note
+  dot = if column.is_dotted { "." } else { "" }
   rest_mark = if note.first == note.end { "r" } else { "" }
-  "{opening(note)}{note.span.value}{rest_mark}{"]".repeat(note.span.closes)}"
+  "{opening(note)}{note.span.value}{dot}{rest_mark}{"]".repeat(note.span.closes)}"
 }
 
 fn note_head(cell: Cell) -> Text {

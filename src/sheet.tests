@@ -15,7 +15,7 @@ test "a bar shows its beats, triplets, rests, flams and pads" {
   for index, count in [2, 0, 1] { draft.add(half.part(0, 2).part(index, 3), count) }
   draft.add(half.part(1, 2), 2)
 
-  expect staff(heard, Bar { notes: draft.notes }, none) == """
+  expect staff(heard, Bar { notes: draft.notes }, none, has_dots: false) == """
     beat      1           2
     length  3[8   8r  8]  4
     kick      .   .   .   x
@@ -30,21 +30,31 @@ test "the summary's tempo is the average over all the bars" {
 }
 
 // Each version's rows of lengths, with | between bars.
-fn printed_lengths(times: [Int], meter: Meter, weight: Weight = 10) -> List<Text> {
+fn printed_lengths(
+  times: [Int],
+  meter: Meter,
+  weight: Weight = 10,
+  has_dots: Bool = false,
+) -> List<Text> {
   heard = on_steady_beats(taps(times), meter)
-  sections = both_versions(heard, weight).split_text("\n== ").list()[1..3]
+  sections = both_versions(heard, weight, has_dots: has_dots).split_text("\n== ").list()[1..3]
   sections.map(section => {
     rows = section.lines().filter(line => line.starts_with("length "))
     rows.map(line => line.words().list()[1..].join(" ")).join(" | ")
   })
 }
 
-fn both_versions(heard: Performance, weight: Weight, tolerance: Tolerance? = none) -> Text {
+fn both_versions(
+  heard: Performance,
+  weight: Weight,
+  tolerance: Tolerance? = none,
+  has_dots: Bool = false,
+) -> Text {
   versions = [
     Version { name: "old", method: "any", written: fixed_grid.write(heard) },
     Version { name: "new", method: "any", written: search.write(heard, weight), tolerance },
   ]
-  page_text(heard, versions, weight)
+  page_text(heard, versions, weight, has_dots)
 }
 
 test "a last bar that only one version needs is a rest in the other" {
@@ -55,6 +65,45 @@ test "a last bar that only one version needs is a rest in the other" {
 
 test "a last bar that neither version needs is left out" {
   expect printed_lengths([0, 450], 1) == ["8 16r 16", "8 16r 16"]
+}
+
+test "a dot may cross the groups of a bar, but not a bar line" {
+  expect printed_lengths([0], 3, has_dots: true) == ["2.", "2."]
+  expect printed_lengths([0], 7, has_dots: true) == ["1. 4r", "1. 4r"]
+  expect printed_lengths([0, 900], 1, has_dots: true) == ["4 | 8r 8", "4 | 8r 8"]
+}
+
+// The lengths of these spans with dots, if the one at `rest_at` is the only rest.
+fn dotted_lengths(spans: [span.Span], rest_at: Int) -> Text {
+  var draft = notation.Draft(beat_ticks)
+  for at, part in spans {
+    draft.add(part, if at == rest_at { 0 } else { 1 })
+  }
+
+  dots.spell(draft.notes, true).map(length).join(" ")
+}
+
+// Divides the first of three parts in two.
+fn uneven_triplet(whole: span.Span) -> List<span.Span> {
+  [whole.part(0, 3).part(0, 2), whole.part(0, 3).part(1, 2), whole.part(1, 3), whole.part(2, 3)]
+}
+
+test "a dot may go on a triplet's first note, but never reaches across a bracket" {
+  beat = span.of_bar(0, 1)[0]
+  (first, second) = (beat.part(0, 2), beat.part(1, 2))
+  triplet = List.filled_by(3, at => first.part(at, 3))
+  middle = beat.part(1, 3)
+  expect dotted_lengths([beat.part(0, 3), middle.part(0, 2), middle.part(1, 2), beat.part(2, 3)], 1)
+    == "3[8. 16 8]"
+
+  expect dotted_lengths([first] + List.filled_by(3, at => second.part(at, 3)), 1)
+    == "8 3[16r 16 16]"
+  sixteenth = second.part(0, 2)
+  expect dotted_lengths(
+    triplet + [sixteenth.part(0, 2), sixteenth.part(1, 2), second.part(1, 2)],
+    3,
+  ) == "3[16 16 16] 32r 32 16"
+  expect dotted_lengths(triplet + uneven_triplet(second), 3) == "3[16 16 16] 3[32r 32 16 16]"
 }
 
 test milliseconds {
