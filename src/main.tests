@@ -223,6 +223,7 @@ test "each take gets the page that it would get alone, whatever is played in the
   pickup: SmallPickup,
   click: ClickTempo?,
   downbeat: i32?,
+  has_dots: Bool,
 ) with scenarios {
   // Each take is also recorded by itself, on a clock that starts with it.
   var whole = line(0, "kick"), alone: List<Text> = [line(0, "kick")], now = 0
@@ -242,7 +243,7 @@ test "each take gets the page that it would get alone, whatever is played in the
     alone[alone.size - 1].add(line(now - starts[starts.size - 1], pad.name))
   }
 
-  options = "--meter {meter} --clutter {weight}"
+  options = "--meter {meter} --clutter {weight}{if has_dots { " --dots" } else { "" }}"
   with_tool(() => {
     var pages = List<Text>()
     for index, input in alone {

@@ -146,11 +146,12 @@ fn read_lengths(cells: [Str], meter: Meter) -> List<Column> {
   var columns = List<Column>(), now = 0
   var brackets = List<Int>()  // the first column of each one that's open
   for cell in cells {
-    value = cell.replace("3[", "").trim_chars("]").trim_suffix("r").to_int()
+    value = cell.replace("3[", "").trim_chars("]").trim_suffix("r").trim_suffix(".").to_int()
       else panic("{cell} isn't a length")
     opens = cell.count("3[")
     brackets.grow_by(opens, columns.size)
-    steps = steps_of(value, brackets.size)
+    halves = if cell.has('.') { 3 } else { 2 }
+    steps = steps_of(value, brackets.size) * halves / 2
     expect note_values.has(value) and steps >= steps_of(64, 0)
     columns.push(Column { start: now, steps, is_rest: cell.has('r'), opens, depth: brackets.size })
     now += steps
@@ -227,7 +228,7 @@ fn Listener.time_at(self, step: Int) -> Int {
 fn Listener.read_bar(edit self, index: Int, bar: Str) -> Tally {
   lines = bar.lines()
   [heading, beat_row, lengths, ..] = lines else panic("{bar} isn't a bar")
-  expect beat_row.starts_with("beat ") and lengths.starts_with("length ")
+  expect beat_row.starts_with("beat ") and lengths.starts_with("length ") and not lengths.has('.')
   columns = read_lengths(lengths.words().list()[1..], @meter)
   expect lined_up(beat_row, lengths) == columns.map(column => {
     if column.start % beat_steps == 0 { "{column.start / beat_steps + 1}" } else { "" }
@@ -299,13 +300,7 @@ fn expected_timing(label: Str, marks: [Mark], tolerance: Tolerance) -> Text {
 }
 
 // Asking for the timing adds the new version's signs and a table, and changes nothing else.
-fn check_timing(
-  plain: Str,
-  heard: Performance,
-  weight: Weight,
-  tolerance: Tolerance,
-  marks: [Mark],
-) {
+fn check_timing(plain: Str, timed: Str, tolerance: Tolerance, marks: [Mark]) {
   var expected = List<Text>(), is_new = false, next = 0
   for line in plain.lines() {
     if line.starts_with("== ") { is_new = line.starts_with("== new") }
@@ -333,7 +328,55 @@ fn check_timing(
   }
 
   expected.push(expected_timing("all pads", marks, tolerance))
-  expect words_of(both_versions(heard, weight, tolerance)) == expected
+  expect words_of(timed) == expected
+}
+
+// Asking for dots takes the ticket's rests into their notes, and changes nothing else.
+fn check_dots(plain: Str, dotted: Str, meter: Meter) {
+  before = plain.split_text("\n\n").list()
+  after = dotted.split_text("\n\n").list()
+  expect after.size == before.size
+  for at, block in before {
+    if block.starts_with("bar ") {
+      check_dotted_bar(block.lines(), after[at].lines(), meter)
+    } else {
+      expect after[at] == block
+    }
+  }
+}
+
+fn check_dotted_bar(before: [Str], after: [Str], meter: Meter) {
+  beats = lined_up(before[1], before[2])
+  var lengths = List<Text>(), kept = List<Int>()
+  for at, cell in before[2].words().list()[1..] {
+    // A rest, a dotted note and the last note of a triplet aren't just numbers.
+    value = lengths.last()?.replace("3[", "").to_int()
+    if value is some(number)
+        and cell.trim_chars("]") == "{2 * number}r"
+        and (beats[at] == "" or beats[at - 1] != "") {
+      lengths[lengths.size - 1].add(".{"]".repeat(cell.count("]"))}")
+    } else {
+      lengths.push(cell)
+      kept.push(at)
+    }
+  }
+
+  expect after.size == before.size and after[0] == before[0]
+  expect after[2].words().list().join(" ") == "length {lengths.join(" ")}"
+  for at in 1..before.size {
+    if at == 2 { continue }
+    cells = lined_up(before[at], before[2])
+    expect after[at].cut(' ').0 == before[at].cut(' ').0
+    expect lined_up(after[at], after[2]) == kept.map(column => cells[column])
+  }
+
+  // The bar and its brackets still add up, and every note starts where it did.
+  expect note_starts(after[2], meter) == note_starts(before[2], meter)
+}
+
+fn note_starts(lengths: Str, meter: Meter) -> List<Int> {
+  columns = read_lengths(lengths.words().list()[1..], meter)
+  columns.filter(column => not column.is_rest).map(column => column.start)
 }
 
 fn proofread(
@@ -364,6 +407,9 @@ fn read_page(
   tolerance: Tolerance,
 ) -> (Text, Int) {
   page = both_versions(heard, weight)
+  timed = both_versions(heard, weight, tolerance)
+  check_dots(timed, both_versions(heard, weight, tolerance, has_dots: true), meter)
+
   [title, snapped, searched, scores] =
     page.split_text("\n== ").list() else panic("expected two versions and their scores")
 
@@ -386,7 +432,7 @@ fn read_page(
         == mark.written_time
     }
 
-    if name == "new" { check_timing(page, heard, weight, tolerance, listener.marks) }
+    if name == "new" { check_timing(page, timed, tolerance, listener.marks) }
 
     error = tallies.sum(tally => tally.error)
     clutter = tallies.sum(tally => tally.clutter)
