@@ -143,6 +143,12 @@ two versions end with a spare bar for an early downbeat, which is only printed i
 - Only the new version is marked for timing, and only if `--timing` is given. The figures worked out
   for it count every hit once for its pad and once for all pads, and their total error is its own.
 
+The printer is asked for dots just when `--dots` is given, and this holds of the step that adds them
+to a bar:
+- Spelling each dot out as a rest gives back the bar's own lengths, brackets and hits. So no hit moves,
+  and the bar and its triplets still add up. No rest is dotted, and a bar is left as it is unless dots
+  are asked for.
+
 The proofs stop at the page's text, at the C module, and at turning a line's digits into a time.
 
 ## What's checked on every run
@@ -156,6 +162,8 @@ the nearest quarter of a beat.
   text, it checks the lengths, brackets, beat row, rest marks and hits, and works out every printed score.
 - The timing's signs, its other figures, its printed table, and that asking for it changes no note and
   no score. The same test works them out from the page without timing.
+- Which notes get a dot, how it's printed, and that `--dots` changes no sign, no score and no figure in
+  the timing table. The same test works out the page with dots from the page without.
 - That a take gets the page that it would get alone, whatever is played in the others, and its heading.
 - That a page with no click uses the beats that the C module finds without the pickup, and counts back
   by the first.
