@@ -117,39 +117,50 @@ and `bar` is where that's written.
 late eighth may show as an early sixteenth, or as one that's on time.
 
 ## What's proved
-These hold of the pages that the command hands to the printer, whatever the C module answers. A page's
-two versions end with a spare bar for an early downbeat, which is only printed if either has a hit in it.
+The proofs are about each take's page as it's worked out, before it's turned into text. They hold
+whatever the C module answers. They leave three things to tests:
+- **That the beats are the ones you meant,** unless you give both `--click` and `--downbeat`. A page can
+  keep every rule below, and still have the wrong tempo or bar lines.
+- **Reading:** that a good recording is accepted, and that each hit gets the time on its own line.
+- **Printing:** that the text shows the notes and figures that were worked out.
+
+Hits and takes:
 - Each pad has one hit for each line of the recording that names it.
-- Every hit is in exactly one take, and takes end at just the silences of over 10 seconds. Each take
-  has one page, in time order, which holds just its own hits.
-- Without a click, the hit after a take's pickup, or its first if it has none, was played just on a bar
-  line. Its first hit was played in bar 1, so no bar is added that isn't needed.
-- With a click, the beats never drift from it. Each is the click's next, to the nearest microsecond, at
-  the tempo that was given, and counted from `--downbeat` if there is one. Bar 1 is the click's bar
-  that holds the quarter of a beat nearest to the take's first hit.
+- Every hit is in exactly one take. A take ends at every silence of over 10 seconds, and at no shorter
+  one. Each take has one page, in time order, which holds only its own hits.
 - Both versions hold every hit of the take exactly once, pickup or not, in the order of their times.
-- Both have the same number of bars, in the meter that was asked for. Each note lasts as long as it's
-  written, and each bar's notes add up to exactly one bar.
-- Each note starts where the lengths before it end, and is in just the triplets that its brackets
-  show. Each bracket takes the time of one plain note, and closes in its own bar.
-- A notation's score is the measure above, given the time at which each part of a beat falls.
-- A bar starts as the fewest whole, half and quarter notes. Any note may be divided into two or three
-  equal parts, unless they'd be shorter than a 64th note.
-- No other such division scores better than the new version, and any with fewer triplets scores
-  worse. That's among those that put each hit on its nearest note.
-- The new version never scores worse than the old, under the `--clutter` that was given. This rests
-  on the check of the C module's snapping, below.
-- Writing either version can't go on forever.
-- Only the new version is marked for timing, and only if `--timing` is given. The figures worked out
-  for it count every hit once for its pad and once for all pads, and their total error is its own.
 
-The printer is asked for dots just when `--dots` is given, and this holds of the step that adds them
-to a bar:
-- Spelling each dot out as a rest gives back the bar's own lengths, brackets and hits. So no hit moves,
-  and the bar and its triplets still add up. No rest is dotted, and a bar is left as it is unless dots
-  are asked for.
+Beats and bars:
+- Without a click, a bar line falls exactly on the first hit after the pickup, or on the take's first
+  hit if there's no pickup. The take's first hit falls in bar 1, so no bar is added that isn't needed.
+- With a click, the beats keep its tempo to the nearest microsecond, and never drift. They're counted
+  from `--downbeat`, if you give it. Bar 1 is the bar that holds the quarter of a beat nearest to the
+  take's first hit.
+- Both versions have the same number of bars, in the meter that you asked for. Each note lasts as long
+  as it's written, and each bar's notes add up to exactly one bar.
+- Each note starts where the one before it ends, and is in just the triplets that its brackets show.
+  Each triplet takes the time of one plain note, and ends in its own bar.
 
-The proofs stop at the page's text, at the C module, and at turning a line's digits into a time.
+Scores:
+- A version's score is the measure under "Reading it", given the time at which each note falls.
+- No way of dividing the bars scores better than the new version, and any with fewer triplets scores
+  worse. Those ways start from the fewest whole, half and quarter notes that fill a bar. They divide any
+  note into two or three equal parts, none shorter than a 64th, and put each hit on its nearest note.
+- The new version never scores worse than the old, under the `--clutter` that you gave. This rests on
+  the check of the C module's snapping, below.
+- Once the beats are known, writing either version can't go on forever.
+
+These scores include a spare bar at the end, for an early downbeat. The printed page leaves that bar
+and its score out, unless either version has a hit in it.
+
+Timing and dots are added during printing, so only their own steps are proved:
+- The printer is asked for timing just when you give `--timing`, and only for the new version. It's
+  asked for dots just when you give `--dots`.
+- Working out a version's timing counts every hit once for its pad, and once for all pads. The error
+  for all pads is that version's error.
+- Adding dots to a bar moves no hit and dots no rest. Spelling each dot out as a rest gives back the
+  same lengths, brackets and hits, so the bar and its triplets still add up. Unless dots are asked for,
+  this step leaves the bar as it is.
 
 ## What's checked on every run
 Nothing is proved of the C module in legacy/, which runs in a sandbox. A run is refused unless any
@@ -157,7 +168,8 @@ beats that it found rise and cover each take from beat one on, and it snapped ev
 the nearest quarter of a beat.
 
 ## What's only tested
-- Reading the options, the file, its line endings and each line's time, and refusing bad ones.
+- Reading the options, the file, its line endings and each line's time, accepting good ones and
+  refusing bad ones.
 - Printing. A test reads whole pages back, on steady, uneven and found beats and to a click. From the
   text, it checks the lengths, brackets, beat row, rest marks and hits, and works out every printed score.
 - The timing's signs, its other figures, its printed table, and that asking for it changes no note and
