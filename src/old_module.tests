@@ -1,3 +1,5 @@
+import random
+
 // Plays a bar four times. It has a digit for each even step, which is how many pads are hit.
 fn play(bar: Str, beat_micros: Int) -> List<Int> {
   var times = List<Int>()
@@ -109,6 +111,40 @@ test "so is one at any twelfth of a beat, at any tempo" {
     for twelfths in 8 * 12 + 1..20 * 12 {
       time = twelfths * 5_000_000 / tempo
       expect OldModule.find_beats([0, time], tempo, 1).has(time)
+    }
+  }
+}
+
+// The shortest silence that's more than eight beats, to the nearest quarter of one.
+fn shortest_long_pause(tempo: Tempo) -> Int { (65 * 60_000_000).ceil_div(8 * tempo) }
+
+test "a silence is counted to the nearest quarter of a beat, and from halfway to the longer" {
+  for tempo in 20..=400 {
+    time = shortest_long_pause(tempo)
+    expect OldModule.find_beats([0, time], tempo, 1).has(time)
+    expect not OldModule.find_beats([0, time - 1], tempo, 1).has(time - 1)
+  }
+}
+
+// Puts a hit on each of these twelfths of a beat, up to `looseness` microseconds early or late.
+fn at_twelfths(twelfths: [Int], tempo: Int, looseness: Size = 0, seed: Int = 0) -> List<Int> {
+  var rng = random.new(seed)
+  twelfths.map(twelfth => twelfth * 5_000_000 / tempo + rng.below(2 * looseness + 1) - looseness)
+}
+
+// No beat is further than this from where it is at a steady tempo.
+fn expect_steady(beats: [Int], tempo: Int, micros: Int) {
+  for index, beat in beats { expect (beat - index * 60_000_000 / tempo).abs() <= micros }
+}
+
+test "no rest of up to eight beats moves the beats, wherever it ends, even in loose playing" {
+  looseness = each(0, 5000)
+  for tempo in 70..=120 {
+    for rest in 1..=32 {
+      // Two bars of eighths and the rest are followed by sixteenths.
+      twelfths = List.filled_by(16, at => 6 * at) + List.filled_by(16, at => 90 + 3 * (rest + at))
+      times = at_twelfths(twelfths, tempo, looseness, tempo * rest)
+      expect_steady(OldModule.find_beats(times, tempo, 0), tempo, 1 + 4 * looseness)
     }
   }
 }
