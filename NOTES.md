@@ -46,6 +46,8 @@ None.
 - Without a click, a take's tempo is guessed from its first 20 seconds of playing, leaving out its
   pickup and any silence of over 4.8 seconds. If it changes slowly, it's followed between 15 and 500
   beats a minute.
+- In finding the beats, hits within 35 ms, such as a flam's, are heard as one at their average time. A
+  silence's beats are counted between those times, at the tempo that's been followed so far.
 - A click's tempo is written as digits, with at most two after a point. So `92.50` is accepted, but
   `92.500`, `92.`, `+92` and `1e2` aren't.
 - A click's beat k, counted forward or back from a downbeat, is k × 60 / TEMPO seconds from it, rounded

@@ -33,8 +33,10 @@ A recording can't tell a rest from a break, so there are two limits:
   it as a rest. Each take gets the page that it would get alone, so its tempo starts afresh and its
   bars count from 1. If there are several, each has a heading such as `=== take 2 of 3 ===`.
 - **Within a take, the hit after more than eight silent beats** is taken to be on a beat. So coming
-  back in on an "and" shifts all that follows by half a beat. A pickup's beats are only counted back,
-  so a silence there doesn't move them. With `--click`, every rest is counted exactly.
+  back in on an "and" then shifts all that follows by half a beat. The silence is counted to the nearest
+  quarter of a beat, and from halfway to the longer, so a slightly long eight is still eight. A pickup's
+  beats are only counted back, so a silence there doesn't move them. With `--click`, every rest is
+  counted exactly.
 
 ## Playing to a click
 Without `--downbeat`, each take places its own. It tries one on the first hit after the pickup, and

@@ -18,7 +18,7 @@
 #define REACH 0.12       /* An onset is on the beat if it's within this part of a period. */
 #define PHASE_PULL 0.5   /* How far a beat moves toward its onset, */
 #define PERIOD_PULL 0.15 /* and how far the period follows. */
-#define LONG_PAUSE 8     /* After this many silent beats, the player is starting afresh. */
+#define LONG_PAUSE 8     /* After more silent beats than this, the player is starting afresh. */
 
 typedef struct { double time, strength; } Onset;
 
@@ -66,6 +66,11 @@ static int is_due(const Tracker *tracker, const Onset *onset) {
   return onset->time < tracker->beat + tracker->period / 2;
 }
 
+/* The silence is counted to the nearest quarter of a beat, and from halfway to the longer. */
+static int is_long_pause(double silence, double period) {
+  return round(4 * silence / period) > 4 * LONG_PAUSE;
+}
+
 static void advance(Tracker *tracker) {
   double period = tracker->period;
   while (tracker->next < tracker->count && is_due(tracker, &tracker->onsets[tracker->next]))
@@ -74,7 +79,7 @@ static void advance(Tracker *tracker) {
   if (tracker->next == tracker->count) return;
 
   const Onset *next = &tracker->onsets[tracker->next];
-  if (next->time - next[-1].time > LONG_PAUSE * period && is_due(tracker, next)) {
+  if (is_long_pause(next->time - next[-1].time, period) && is_due(tracker, next)) {
     tracker->beat = next->time;
     return;
   }
