@@ -279,6 +279,60 @@ test "after eight beats and a quarter, the next hit is on a beat" with scenarios
   })
 }
 
+// A page at 100 beats a minute, whose bars are all this one.
+fn repeated_page(hits: Int, count: Size, bar_clutter: Int, bar: Str) -> Text {
+  bars = List.filled_by(count, at => "bar {at + 1}, score {10 * bar_clutter}.0\n{bar}")
+  title = "{hits} hits in {count} bars of 4/4, at about 100 beats a minute"
+  plain_page(title, count * bar_clutter, bars.join("\n\n"))
+}
+
+// Plays these sixteenths of each bar, at 100 beats a minute.
+fn four_bars(sixteenths: [Int], pad: Str) -> Text {
+  var input = ""
+  for bar in 0..4 {
+    for sixteenth in sixteenths { input.add(line((16 * bar + sixteenth) * 150_000, pad)) }
+  }
+
+  input
+}
+
+test "half notes are written at their own tempo, when --bpm is 7% too fast" with scenarios {
+  page = repeated_page(16, 8, 4, """
+    beat    1  3
+    length  2  2
+    kick    x  .
+    snare   .  x
+    """)
+  lines = List.filled_by(16, at => line(at * 1_200_000, if at % 2 == 0 { "kick" } else { "snare" }))
+  with_tool(() => {
+    expect run_command("--bpm 107", input: lines.join("")) == CommandResult { stdout: page }
+  })
+}
+
+test "so is a clave, when it's 6% too slow" with scenarios {
+  page = repeated_page(20, 4, 16, """
+    beat    1           2      3      4
+    length  8  16r  16  8r  8  8r  8  4
+    clave   x  .    x   .   x  .   x  x
+    """)
+  with_tool(() => {
+    expect run_command("--bpm 94", input: four_bars([0, 3, 6, 10, 12], "clave"))
+      == CommandResult { stdout: page }
+  })
+}
+
+test "syncopation that fits --bpm is written as syncopation" with scenarios {
+  page = repeated_page(20, 4, 16, """
+    beat    1     2      3      4
+    length  8  8  8r  8  8r  8  8r  8
+    snare   x  x  .   x  .   x  .   x
+    """)
+  with_tool(() => {
+    expect run_command("--bpm 100", input: four_bars([0, 2, 6, 10, 14], "snare"))
+      == CommandResult { stdout: page }
+  })
+}
+
 // The silence before a hit, in microseconds.
 type Silence = short(ShortSilence) | rest(RestSilence) | between_takes(BreakSilence)
 type ShortSilence = Int where 0 <= it <= 700_000
