@@ -148,3 +148,89 @@ test "no rest of up to eight beats moves the beats, wherever it ends, even in lo
     }
   }
 }
+
+// Repeats a bar, which is given by its hits' twelfths of a beat.
+fn eight_bars(bar: [Int]) -> List<Int> {
+  List.filled_by(8 * bar.size, at => 48 * (at / bar.size) + bar[at % bar.size])
+}
+
+const figures: List<List<Int>> = [
+  [0, 24],                               // half notes
+  [0, 12, 24, 36],                       // quarter notes
+  [0, 18],                               // a Charleston
+  [0, 9, 18, 30, 36],                    // a clave
+  [0, 6, 18, 30, 42],                    // off-beats
+  [0, 8, 12, 20, 24, 32, 36, 44],        // a shuffle
+  [0, 3, 6, 9, 12, 18, 24, 27, 30, 36],  // sixteenths among eighths
+]
+
+// Every tempo that's within 8% of this one.
+fn near_to(tempo: Int) -> List<Tempo> {
+  List
+    .filled_by(381, at => Tempo(20 + at))
+    .filter(given => 100 * (given - tempo).abs() <= 8 * tempo)
+}
+
+test "any tempo within 8% of the true one finds the beats of exact playing" {
+  twelfths = eight_bars(each(figures))
+  for tempo in 40..=200 {
+    times = at_twelfths(twelfths, tempo)
+    for given in near_to(tempo) {
+      expect_steady(OldModule.find_beats(times, given, 0), tempo, 60_000_000 / tempo / 20)
+    }
+  }
+}
+
+test "and of playing at 100 that's exact or loose, even in whole notes" {
+  twelfths = eight_bars(each(figures + [[0]]))
+  looseness = each(0, 5000)
+  for given in near_to(100) {
+    times = at_twelfths(twelfths, 100, looseness, given)
+    expect_steady(OldModule.find_beats(times, given, 0), 100, 30_000)
+  }
+}
+
+// The first beat is as long as this tempo's. No hit may be near enough to its end to move it.
+fn expect_started_from(times: [Int], tempo: Tempo) {
+  expect (OldModule.find_beats(times, tempo, 2)[1] - 60_000_000 / tempo).abs() <= 1
+}
+
+test "evenly spaced sixteenths or triplets start from their true tempo, however plain at another" {
+  gap = each(2..96)
+  if gap % 3 != 0 and gap % 4 != 0 { return }
+  for tempo in 20..=400 {
+    expect_started_from(at_twelfths(List.filled_by(8, at => at * gap), tempo), tempo)
+  }
+}
+
+type ShortGap = Int where 1 <= it <= 40
+
+test "so does any mix of them, from any note, even if it's recorded in whole milliseconds" (
+  tempo: Tempo,
+  start: ShortGap,
+  gaps: List<ShortGap>,
+  is_in_milliseconds: Bool,
+) {
+  // The second beat is silent.
+  var twelfths = List<Int>(), now = Int(start)
+  for gap in [ShortGap(14)] + gaps + [ShortGap(1)] {
+    while now % 3 != 0 and now % 4 != 0 { now += 1 }
+    twelfths.push(now)
+    now += gap
+  }
+
+  times = at_twelfths(twelfths, tempo)
+    .map(time => if is_in_milliseconds { time - time % 1000 } else { time })
+  expect_started_from(times.map(time => time - times[0]), tempo)
+}
+
+test "so does loose playing, even if it's syncopated or has a stray hit" {
+  // The second beat is silent.
+  twelfths = eight_bars(each(figures)).filter(twelfth => twelfth != 12)
+  for tempo in 60..=160 {
+    var times = at_twelfths(twelfths, tempo, 10_000, tempo)
+    times[0] = 0
+    expect_started_from(times, tempo)
+    expect_started_from((times + [100_000_000 / tempo + 7000 * (tempo % 50)]).sorted(), tempo)
+  }
+}
