@@ -17,6 +17,8 @@ None.
    no note and no score.
 9. Dots are only a shorter spelling. Asking for them moves no hit, and changes no score and no figure
    in the timing table. If I don't ask, there are none.
+10. If I play exact sixteenths or eighth-note triplets, with no silence of eight beats or more, and
+    `--bpm` is my true tempo, the take starts from that tempo, however I syncopate.
 
 ## Other rules
 - Lines may come in any order. Times may start anywhere, and are rounded to a microsecond before
@@ -43,9 +45,13 @@ None.
   are printed even if that leaves them silent, and count in the page's bars and tempo.
 - Both versions have the same bars, up to the last in which either has a hit. The last hit is written
   as it would be if more followed, so starting a bar for it costs no more than leaving that bar silent.
-- Without a click, a take's tempo is guessed from its first 20 seconds of playing, leaving out its
-  pickup and any silence of over 4.8 seconds. If it changes slowly, it's followed between 15 and 500
-  beats a minute.
+- Without a click or `--bpm`, a take's tempo is guessed from its first 20 seconds of playing, leaving
+  out its pickup and any silence of over 4.8 seconds. Guessed or given, if it changes slowly, it's
+  followed between 15 and 500 beats a minute.
+- The opening that `--bpm` is judged by is a take's first 16 hits after its pickup, counting those that
+  are heard as one once. It fits if its hits are within a millisecond of sixteenths or eighth-note
+  triplets, or if no other tempo is clearly better, so a take of two hits always fits. The best tempo
+  is the one, to a quarter of a beat a minute, that puts the hits nearest to the plainest notes.
 - In finding the beats, hits within 35 ms, such as a flam's, are heard as one at their average time. A
   silence's beats are counted between those times, at the tempo that's been followed so far.
 - A click's tempo is written as digits, with at most two after a point. So `92.50` is accepted, but

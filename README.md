@@ -17,7 +17,7 @@ with `#` starts a comment, so `tom#2` is a pad, but `tom #2` is just `tom`.
 | Option | Default | Meaning |
 |-|-|-|
 | `--meter BEATS` | 4 | Quarter-note beats in a bar. |
-| `--bpm TEMPO` | guessed | The tempo at the start of each take, to within about 8%, which is then followed as it drifts. The guess leans toward 100, so give this if you play slower than about 70 or faster than about 120, syncopate heavily or tap evenly on one pad. |
+| `--bpm TEMPO` | guessed | The tempo at the start of each take, to within 8%, or closer for some playing (see "Giving a tempo"). It's then followed as it drifts. The guess leans toward 100, so give this if you play slower than about 70 or faster than about 120, syncopate heavily or tap evenly on one pad. |
 | `--click TEMPO` | none | The tempo of the metronome that you played to, from 20 to 400, with at most two decimals. The beats are then the click's, and aren't found or followed. It can't be given with `--bpm`. |
 | `--downbeat SECONDS` | placed by each take | A time when the click played beat one, on the recording's clock. It may be before, among or after the hits, and holds for every take. It needs `--click`, and can't be given with a `--pickup` above 0. |
 | `--clutter MS` | 10 | How many milliseconds of error are as bad as a point of clutter. Raise it for plainer notation. |
@@ -37,6 +37,21 @@ A recording can't tell a rest from a break, so there are two limits:
   quarter of a beat, and from halfway to the longer, so a slightly long eight is still eight. A pickup's
   beats are only counted back, so a silence there doesn't move them. With `--click`, every rest is
   counted exactly.
+
+## Giving a tempo
+If a take's opening fits your `--bpm`, the take starts from it, even if you syncopate. Exact sixteenths
+and eighth-note triplets always fit their true tempo. Otherwise it starts from the tempo that fits best,
+of those that yours is within 8% of. That's a guess, and there's no warning when it's wrong, so give the
+true tempo if you know it.
+
+| For a take that opens with | `--bpm` has to be within about |
+|-|-|
+| a groove, a clave, whole or half notes, or any even notes down to sixteenths | 8% |
+| sextuplets, quarter-note triplets, a run of dotted eighths, or just a few whole notes | 3% |
+| 32nds, loose or sparse syncopation, or hits that are two bars apart | 1%, and now and then exact |
+
+Some playing is exact at two tempos, and then yours wins. Whole notes at 80 are also a hit on every 17th
+sixteenth at 85, so that's what `--bpm 85` writes.
 
 ## Playing to a click
 Without `--downbeat`, each take places its own. It tries one on the first hit after the pickup, and
@@ -185,5 +200,6 @@ the nearest quarter of a beat.
 - That a beat's parts are evenly spaced in time, and that each hit is printed on its nearest note.
 - That the old version puts each hit where the C module did, and that the page leaves out only silent
   bars at the end, and their scores.
-- The C module's beat finding, and that its real answers pass the checks.
+- The C module's beat finding, including the tempo that it starts from and how it counts a long silence,
+  and that its real answers pass the checks.
 - That the program doesn't panic, and copes with a recording of 24 hours.

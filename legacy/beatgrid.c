@@ -15,6 +15,14 @@
 #define TRIAL_LENGTH 20e6 /* The tempo is guessed from this much playing, */
 #define PHRASE_GAP 4.8e6  /* leaving out silences longer than this: a bar of the slowest guess. */
 
+#define OPENING 16    /* A given tempo is judged by this many onsets. */
+#define LEEWAY 8      /* It may be out by this many percent of the true tempo, */
+#define TEMPO_STEPS 4 /* which is looked for to a quarter of a beat a minute. */
+#define EXACT 1000    /* A hit is exact if it's this close, as times may be in milliseconds. */
+#define STRAY 40000   /* No onset adds more than this to a tempo's misfit, */
+#define AFRESH 10000  /* and one that ends a long pause adds this. */
+#define SLACK 0.6     /* This much of loose playing's error may be luck, and not the tempo. */
+
 #define REACH 0.12       /* An onset is on the beat if it's within this part of a period. */
 #define PHASE_PULL 0.5   /* How far a beat moves toward its onset, */
 #define PERIOD_PULL 0.15 /* and how far the period follows. */
@@ -40,7 +48,7 @@ static size_t gather_onsets(const int64_t *hits, size_t hit_count, Onset *onsets
   return count;
 }
 
-static Tracker start_tracker(const Onset *onsets, size_t count, int bpm) {
+static Tracker start_tracker(const Onset *onsets, size_t count, double bpm) {
   return (Tracker){onsets, count, 1, onsets[0].time, MINUTE / bpm};
 }
 
@@ -128,6 +136,78 @@ static int guess_tempo(const Onset *onsets, size_t count) {
   return best;
 }
 
+static int is_sixteenth_or_triplet(int64_t twelfth) { return twelfth % 3 == 0 || twelfth % 4 == 0; }
+
+/* Whether the hits up to `until` are exact sixteenths or eighth-note triplets, if the first of them
+   is `start` twelfths of a beat after a beat. */
+static int is_exact(const int64_t *hits, size_t hit_count, double until, int bpm, int start) {
+  double twelfth = MINUTE / bpm / 12;
+  for (size_t i = 0; i < hit_count && hits[i] <= until; i++) {
+    int64_t elapsed = hits[i] - hits[0], twelfths = llround(elapsed / twelfth);
+    if (llabs(elapsed - llround(twelfths * twelfth)) > EXACT) return 0;
+    if (!is_sixteenth_or_triplet(start + twelfths)) return 0;
+  }
+  return 1;
+}
+
+/* Where a note may fall, before or after its nearest beat. Any onset is near to some place at any
+   tempo, so the rarer places have a handicap, which counts as that much error. */
+static const struct { double part, handicap; } PLACES[] = {
+    {0, 0},                                            /* the beat */
+    {1 / 2., 5000},                                    /* an eighth */
+    {1 / 3., 10000}, {1 / 4., 10000},                  /* a triplet or a sixteenth */
+    {1 / 6., 20000}, {1 / 8., 20000}, {3 / 8., 20000}, /* a sextuplet or a 32nd */
+};
+
+/* The misfit is the error and the handicaps together. */
+typedef struct { double error, misfit; } Fit;
+
+/* How an onset fits the current beat, which it's due on. */
+static Fit fit_onset(const Tracker *tracker, const Onset *onset) {
+  if (is_long_pause(onset->time - onset[-1].time, tracker->period)) return (Fit){0, AFRESH};
+  Fit best = {STRAY, STRAY};
+  for (size_t i = 0; i < sizeof PLACES / sizeof *PLACES; i++) {
+    double error = fabs(fabs(onset->time - tracker->beat) - PLACES[i].part * tracker->period);
+    if (error + PLACES[i].handicap < best.misfit) best = (Fit){error, error + PLACES[i].handicap};
+  }
+  return best;
+}
+
+/* Adds up how the first `count` onsets fit the beats that the tracker taps. */
+static Fit fit_opening(Tracker tracker, size_t count) {
+  Fit total = {0, 0};
+  for (size_t i = 1; i < count; i++) {
+    while (!is_due(&tracker, &tracker.onsets[i])) advance(&tracker);
+    Fit fit = fit_onset(&tracker, &tracker.onsets[i]);
+    total.error += fit.error, total.misfit += fit.misfit;
+  }
+  return total;
+}
+
+/* Returns the given tempo if the opening fits it, or else the best of those that it's near to. */
+static double check_tempo(const int64_t *hits, size_t hit_count, const Onset *onsets, size_t count,
+                          int given) {
+  if (count > OPENING) count = OPENING;
+
+  /* Exact playing always fits, from any note, even if it would be plainer at another tempo. */
+  for (int start = 0; start < 12; start++)
+    if (is_exact(hits, hit_count, onsets[count - 1].time, given, start)) return given;
+
+  double best = given, slowest = ceil(100.0 * given * TEMPO_STEPS / (100 + LEEWAY)) / TEMPO_STEPS;
+  Fit best_fit = {0, INFINITY};
+  for (double bpm = slowest; bpm * (100 - LEEWAY) <= 100 * given; bpm += 1.0 / TEMPO_STEPS) {
+    Fit fit = fit_opening(start_tracker(onsets, count, bpm), count);
+    if (fit.misfit < best_fit.misfit) best = bpm, best_fit = fit;
+  }
+
+  /* Other playing fits if it's nearly as good as at the best. It may drift from the given tempo, or
+     keep strictly to it despite a misleading hit. A tracker that hears just one onset is strict. */
+  Fit drifting = fit_opening(start_tracker(onsets, count, given), count);
+  Fit strict = fit_opening(start_tracker(onsets, 1, given), count);
+  double allowed = best_fit.misfit + SLACK * best_fit.error + STRAY;
+  return drifting.misfit <= allowed || strict.misfit <= allowed ? given : best;
+}
+
 /* Returns how many beats there are, and stores them unless `beats` is NULL. */
 static size_t track(Tracker tracker, int64_t first_hit, int64_t last_hit, size_t spare,
                     int64_t *beats) {
@@ -145,7 +225,9 @@ int64_t *beatgrid_find_beats(const int64_t *hits, size_t hit_count, int bpm, siz
   Onset *onsets = calloc(hit_count, sizeof *onsets);
   if (!onsets) return NULL;
   size_t count = gather_onsets(hits, hit_count, onsets);
-  Tracker tracker = start_tracker(onsets, count, bpm ? bpm : guess_tempo(onsets, count));
+  double tempo =
+      bpm ? check_tempo(hits, hit_count, onsets, count, bpm) : guess_tempo(onsets, count);
+  Tracker tracker = start_tracker(onsets, count, tempo);
 
   *beat_count = track(tracker, hits[0], hits[hit_count - 1], spare, NULL);
   int64_t *beats = calloc(*beat_count, sizeof *beats);

@@ -7,7 +7,7 @@
 #include <stdint.h>
 
 /* Finds the beats from the first hit on, ending with `spare` beats that follow the last hit.
-   There has to be at least one hit. `bpm` is roughly the tempo at the start, or 0 to guess it.
+   There has to be at least one hit. `bpm` is within 8% of the first tempo, or 0 to guess it.
    Returns `*beat_count` times, which the caller frees, or NULL if memory ran out. */
 int64_t *beatgrid_find_beats(const int64_t *hits, size_t hit_count, int bpm, size_t spare,
                              size_t *beat_count);

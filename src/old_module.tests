@@ -164,11 +164,11 @@ const figures: List<List<Int>> = [
   [0, 3, 6, 9, 12, 18, 24, 27, 30, 36],  // sixteenths among eighths
 ]
 
-// Every tempo that's within 8% of this one.
-fn near_to(tempo: Int) -> List<Tempo> {
+// Every tempo that's within so many percent of this one.
+fn near_to(tempo: Int, percent: Int = 8) -> List<Tempo> {
   List
     .filled_by(381, at => Tempo(20 + at))
-    .filter(given => 100 * (given - tempo).abs() <= 8 * tempo)
+    .filter(given => 100 * (given - tempo).abs() <= percent * tempo)
 }
 
 test "any tempo within 8% of the true one finds the beats of exact playing" {
@@ -187,6 +187,17 @@ test "and of playing at 100 that's exact or loose, even in whole notes" {
   for given in near_to(100) {
     times = at_twelfths(twelfths, 100, looseness, given)
     expect_steady(OldModule.find_beats(times, given, 0), 100, 30_000)
+  }
+}
+
+test "loose sextuplets and quarter-note triplets need a tempo within 3%, and 32nds within 1%" {
+  (notes, percent) = each((24, 3), (6, 3), (32, 1))  // the notes in a bar
+  for tempo in 70..=120 {
+    var rng = random.new(tempo)
+    times = List.filled_by(4 * notes, at => at * 240_000_000 / (notes * tempo) + rng.below(10_000))
+    for given in near_to(tempo, percent) {
+      expect_steady(OldModule.find_beats(times, given, 0), tempo, 30_000)
+    }
   }
 }
 
@@ -222,6 +233,10 @@ test "so does any mix of them, from any note, even if it's recorded in whole mil
   times = at_twelfths(twelfths, tempo)
     .map(time => if is_in_milliseconds { time - time % 1000 } else { time })
   expect_started_from(times.map(time => time - times[0]), tempo)
+}
+
+test "so does a take of two hits" (tempo: Tempo, milliseconds: u16) {
+  expect_started_from([0, 2 * 60_000_000 / tempo + 1000 * Int(milliseconds)], tempo)
 }
 
 test "so does loose playing, even if it's syncopated or has a stray hit" {
