@@ -675,6 +675,38 @@ test "with a click, one sloppy first hit doesn't shift the others" with scenario
   })
 }
 
+test "exact 32nds to a click start on beat one" with scenarios {
+  page = """
+    8 hits in 1 bar of 4/4, to a click of 60 beats a minute
+
+    == old: snapped to quarters of a beat ==
+
+    bar 1, score 710.0
+    beat    1               2  3
+    length  16  16  16  16  4  2r
+    snare   x   x2  x2  x2  x  .
+
+    == new: divided into twos and threes ==
+
+    bar 1, score 280.0
+    beat    1                               2   3
+    length  32  32  32  32  32  32  32  32  4r  2r
+    snare   x   x   x   x   x   x   x   x   .   .
+
+    == score: error in ms + 10 * clutter, and lower is better ==
+
+         error  clutter  triplets  score
+    old  500.0       21         0  710.0
+    new    0.0       28         0  280.0
+
+    """
+
+  lines = List.filled_by(8, at => line(at * 125_000, "snare"))
+  with_tool(() => {
+    expect run_command("--click 60", input: lines.join("")) == CommandResult { stdout: page }
+  })
+}
+
 test "a click's beats are counted exactly through a pickup and a long rest" with scenarios {
   page = """
     5 hits in 5 bars of 3/4, to a click of 92.5 beats a minute
