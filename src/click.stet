@@ -44,7 +44,23 @@ pub fn placed_among(times: [Int], tempo: ClickTempo) -> Click {
   Click { tempo, downbeat: trial.downbeat + lower_median(latenesses) }
 }
 
-fn lower_median(values: [Int]) -> Int { values.sorted()[(values.size - 1) / 2] }
+fn lower_median(values: [Int]) -> Int {
+  claim is_middle(result, values)
+
+  // The downbeat moves no further than the hits call for.
+  claim every other: Int {
+    if is_middle(other, values) { (result.abs(), result) <= (other.abs(), other) }
+  }
+
+  values.sorted()[(values.size - 1) / 2]
+}
+
+// It's one of the values, and no more than half of them are on either side of it.
+spec fn is_middle(value: Int, values: [Int]) -> Bool {
+  values.has(value)
+    and 2 * values.count(other => other < value) <= values.size
+    and 2 * values.count(other => other > value) <= values.size
+}
 
 // Returns the beats from the bar that holds the first hit's nearest quarter of a beat, ending with
 // `spare_beats` that follow the last hit.

@@ -39,3 +39,13 @@ test "bar 1 holds the quarter of a beat that's nearest to the first hit" {
   (hit, bar_line) = each((-50_001, -800_000), (-50_000, 0), (749_999, 0), (750_000, 800_000))
   expect click.beats(hit, hit, 2, 4)[0] == bar_line
 }
+
+test "exact, even notes leave the downbeat on the first of them, at any click" (tempo: ClickTempo) {
+  click = Click { tempo, downbeat: 0 }
+  for parts in 1..=8 {
+    for count in 1..=4 * parts + 1 {
+      times = List.filled_by(count, at => click.beat_time(at) / parts)
+      expect placed_among(times, tempo).downbeat.abs() <= 1
+    }
+  }
+}
