@@ -61,7 +61,7 @@ None.
 - `--downbeat` may be any time that a hit could have. It doesn't count toward the 24 hours.
 - Without it, a take tries a downbeat on its first hit after the pickup. Leaving out the pickup, it
   takes the hits whose nearest quarter of a beat is a beat, and moves the downbeat once by their median
-  lateness. Of two middle values it uses the lower.
+  lateness. Of two middle values it uses the one nearer to zero, or the lower if they're equally near.
 - With a click, bar 1 holds the quarter of a beat nearest to the take's first hit, even a pickup's. A
   hit before bar 1 goes on the page's first note.
 - A hit's lateness is in whole microseconds. Signs and the worst hit are decided before it's rounded

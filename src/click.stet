@@ -41,10 +41,11 @@ pub fn placed_among(times: [Int], tempo: ClickTempo) -> Click {
     if quarter % 4 == 0 { time - trial.quarter_time(quarter) } else { none }
   })
 
-  Click { tempo, downbeat: trial.downbeat + lower_median(latenesses) }
+  Click { tempo, downbeat: trial.downbeat + median(latenesses) }
 }
 
-fn lower_median(values: [Int]) -> Int {
+// Of two middle values, it's the one nearer to zero, or the lower if they're equally near.
+fn median(values: [Int]) -> Int {
   claim is_middle(result, values)
 
   // The downbeat moves no further than the hits call for.
@@ -52,7 +53,16 @@ fn lower_median(values: [Int]) -> Int {
     if is_middle(other, values) { (result.abs(), result) <= (other.abs(), other) }
   }
 
-  values.sorted()[(values.size - 1) / 2]
+  sorted = values.sorted()
+  lower = sorted[(values.size - 1) / 2]
+  upper = sorted[values.size / 2]
+  prove every other: Int {
+    if is_middle(other, values) { other == lower or other == upper }
+  } by {
+    middle_is_central(other, values, sorted)
+  }
+
+  if upper.abs() < lower.abs() { upper } else { lower }
 }
 
 // It's one of the values, and no more than half of them are on either side of it.
@@ -60,6 +70,22 @@ spec fn is_middle(value: Int, values: [Int]) -> Bool {
   values.has(value)
     and 2 * values.count(other => other < value) <= values.size
     and 2 * values.count(other => other > value) <= values.size
+}
+
+// A value outside the two in the center has more than half of the others on one side.
+proof fn middle_is_central(value: Int, values: [Int], sorted: [Int]) {
+  require sorted.is_sorted() and is_permutation(sorted, values) and is_middle(value, values)
+  claim value == sorted[(sorted.size - 1) / 2] or value == sorted[sorted.size / 2]
+
+  spec lower = (sorted.size - 1) / 2
+  spec upper = sorted.size / 2
+  prove if value < sorted[lower] {
+    sorted[lower..].count(other => other > value) == sorted.size - lower
+  }
+
+  prove if value > sorted[upper] {
+    sorted[..upper + 1].count(other => other < value) == upper + 1
+  }
 }
 
 // Returns the beats from the bar that holds the first hit's nearest quarter of a beat, ending with

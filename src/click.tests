@@ -26,12 +26,17 @@ test downbeat_ms {
   [70]                                  => 70
   [0, 430, 830]                         => 30   // One sloppy hit is outvoted,
   [0, 400, 845]                         => 0    // wherever it is.
-  [0, 410, 820, 1230]                   => 10   // The lower of two middle values is used,
-  [0, 390, 780, 1170]                   => -20  // and not the one nearer to zero.
+  [0, 410, 820, 1230]                   => 10   // Of two middle values, the one nearer
+  [0, 390, 780, 1170]                   => -10  // to zero is used, on either side.
   [0, 130, 230, 330, 630]               => 0    // Hits between the beats have no say.
   [0, 350, 750]                         => -50  // Halfway to a beat counts as on it,
   [0, 450, 850]                         => 0    // and halfway past it doesn't.
   [0, 440, 840, 1260, 1660, 2060, 2460] => 40   // It's moved only once.
+}
+
+test median {
+  [10, -10]        => -10  // The lower is used if they're equally near to zero.
+  [-20, 5, 30, -9] => 5
 }
 
 test "bar 1 holds the quarter of a beat that's nearest to the first hit" {

@@ -490,8 +490,11 @@ fn own_downbeat(tempo: ClickTempo, hits: [Hit]) -> Int {
     if quarter % 4 == 0 { late.push(hit.time - quarter_time(tempo, tried, quarter)) }
   }
 
-  middle = late.filter(value => 2 * late.count(other => other <= value) >= late.size).min()
-  tried + (middle else panic("the first hit is on a beat"))
+  middles = late.filter(value => {
+    2 * min(late.count(other => other <= value), late.count(other => other >= value)) >= late.size
+  })
+
+  tried + (middles.min_by(value => (value.abs(), value)) else panic("the first hit is on a beat"))
 }
 
 fn proofread_to_click(
