@@ -55,9 +55,13 @@ sixteenth at 85, so that's what `--bpm 85` writes.
 
 ## Playing to a click
 Without `--downbeat`, each take places its own. It tries one on the first hit after the pickup, and
-moves it by the median lateness of the hits that are then on beats, so one sloppy hit doesn't shift
-everything. Either way, bar 1 is the bar that holds the quarter of a beat nearest to the take's first
+moves it by the median lateness of the hits that are then on beats, so they can outvote a slightly
+sloppy one. Either way, bar 1 is the bar that holds the quarter of a beat nearest to the take's first
 hit, so a slightly early downbeat adds no bar.
+- **The hit that the downbeat is tried on must be within about an eighth of a beat of the click,** which
+  is 75 ms at 100. Otherwise the whole take is measured from that hit, with no warning. Your good hits
+  are written on the wrong notes, so steady eighths may become triplets or off-beat sixteenths, and
+  `--timing` may mark them all early or late, and not the bad one. `--downbeat` avoids this.
 - **The tempo must be the click's exactly.** Nothing corrects it, so `--click 120` for a metronome at
   120.1 is half a beat out after five minutes.
 - **Only `--downbeat` can show that you're ahead of the click throughout,** or behind it. Without it,

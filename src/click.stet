@@ -33,7 +33,7 @@ const hundred_minutes = 100 * 60 * 1_000_000
 pub data Click { tempo: ClickTempo, downbeat: i128 }
 
 // Puts the downbeat on the first of these times, and then moves it by how late the hits on beats
-// typically are, so that one sloppy hit doesn't shift everything.
+// typically are. That makes up for a first hit that's up to about an eighth of a beat out.
 pub fn placed_among(times: [Int], tempo: ClickTempo) -> Click {
   trial = Click { tempo, downbeat: times[0] }
   latenesses = times.filter_map(time => {

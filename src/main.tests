@@ -675,6 +675,25 @@ test "with a click, one sloppy first hit doesn't shift the others" with scenario
   })
 }
 
+// The hits, early and late of the timing table, for 64 eighths at 100 that are exact but for the
+// first.
+fn marks_after_slip(early_ms: Int, options: Str) -> Text {
+  lines = List.filled_by(63, at => line(1_300_000 + at * 300_000, "hat"))
+  input = line(1_000_000 - 1000 * early_ms, "hat") + lines.join("")
+  rows = run_command("--click 100 --timing 10 {options}", input: input).stdout.lines()
+  rows[rows.size - 1].words().list()[2..5].join(" ")
+}
+
+test "a first hit that's over an eighth of a beat out does, unless --downbeat is given"
+    with scenarios {
+  with_tool(() => {
+    expect marks_after_slip(74, "") == "64 1 0"
+    expect marks_after_slip(80, "") == "64 63 0"
+    expect marks_after_slip(-80, "") == "64 0 63"
+    expect marks_after_slip(80, "--downbeat 1") == "64 1 0"
+  })
+}
+
 test "exact 32nds to a click start on beat one" with scenarios {
   page = """
     8 hits in 1 bar of 4/4, to a click of 60 beats a minute
