@@ -433,6 +433,40 @@ test "a silence is measured between times that have been rounded" with scenarios
   })
 }
 
+// The page for a kick, and then a hit that's 10 seconds later, to a click of 120.
+fn ten_second_page(last_row: Str) -> Text {
+  rests = List.filled_by(4, at => "bar {at + 2}, score 20.0\nbeat    1\nlength  1r")
+  plain_page("2 hits in 6 bars of 4/4, to a click of 120 beats a minute", 12, """
+    {lone_hit_bar(1, "kick    x")}
+
+    {rests.join("\n\n")}
+
+    {lone_hit_bar(6, last_row)}
+    """)
+}
+
+fn lone_hit_bar(number: Int, row: Str) -> Text {
+  "bar {number}, score 20.0\nbeat    1\nlength  1\n{row}"
+}
+
+test "10 seconds are a rest between times that end in half a microsecond" with scenarios {
+  with_tool(() => {
+    expect run_command("--click 120", input: "0.0625625 kick\n10.0625625 kick\n")
+      == CommandResult { stdout: ten_second_page("kick    x") }
+  })
+}
+
+test "and between such times on either side of zero" with scenarios {
+  first = ten_second_page("snare   x")
+  title = "1 hit in 1 bar of 4/4, to a click of 120 beats a minute"
+  second = plain_page(title, 2, lone_hit_bar(1, "kick    x"))
+  with_tool(() => {
+    input = "-4.9999995 kick\n5.0000005 snare\n15.0000015 kick\n"
+    expect run_command("--click 120", input: input)
+      == CommandResult { stdout: "=== take 1 of 2 ===\n\n{first}\n=== take 2 of 2 ===\n\n{second}" }
+  })
+}
+
 test "a refusal in a later take prints nothing of the earlier ones" with scenarios {
   with_tool(() => {
     expect run_command("", input: "0 kick\n0.6 snare\n30 kick\nsoon snare\n")
