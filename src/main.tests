@@ -1,3 +1,4 @@
+import decimal
 import server/scenarios { CommandResult, run_command }
 import ./helpers { Pad, SmallMeter, SmallPickup, SmallWeight }
 
@@ -340,6 +341,14 @@ type RestSilence = Int where 700_000 < it <= 10_000_000
 type BreakSilence = Int where 10_000_000 < it <= 60_000_000
 type Session = List<(Silence, Pad)> where it.size <= 16
 
+fn Silence.micros(self) -> Int {
+  match self {
+    :short(micros) => micros
+    :rest(micros) => micros
+    :between_takes(micros) => micros
+  }
+}
+
 // Leaves out the options that can't go with the others.
 fn beat_options(tempo: Tempo?, click: ClickTempo?, downbeat: Int?, pickup: Pickup) -> Text {
   match (click, downbeat, tempo) {
@@ -393,6 +402,38 @@ test "each take gets the page that it would get alone, whatever is played in the
     beats = beat_options(tempo, click, downbeat.map(time => Int(time)), pickup)
     expect run_command("{options} {beats}", input: whole)
       == CommandResult { stdout: pages.join("\n") }
+  })
+}
+
+type ClockShift = Int where -9_000_000_000_000_000_000 <= it <= 9_000_000_000_000_000_000
+
+test "moving the clock by whole microseconds, along with any --downbeat, changes no page" (
+  session: Session,
+  shift: ClockShift,
+  tempo: Tempo?,
+  click: ClickTempo?,
+  downbeat: i32?,
+) with scenarios {
+  // Every other time ends in half a microsecond, and so does the downbeat.
+  var hits: List<(Int, Pad)> = [(5, :kick)], now = 0
+  for index, (silence, pad) in session {
+    now += silence.micros()
+    hits.push((10 * now + 5 * (index % 2), pad))
+  }
+
+  with_tool(() => {
+    pages = [0, Int(shift), -now / 2].map(micros => {
+      tenths = 10 * i128(micros)
+      lines = hits.map(((time, pad)) => "{decimal.text(tenths + time, 7)} {pad.name}\n")
+      var options = "--timing 0 {beat_options(tempo, click, none, 0)}"
+      if click is not none and downbeat is some(time) {
+        options.add(" --downbeat {decimal.text(tenths + 10 * Int(time) + 5, 7)}")
+      }
+
+      run_command(options, input: lines.join(""))
+    })
+
+    expect pages[0].exit_code == 0 and pages[1] == pages[0] and pages[2] == pages[0]
   })
 }
 

@@ -79,3 +79,46 @@ test "however the lines end, every hit is read or the recording is refused" {
 
   expect recorded.hits.size == text.count("kick") + 1
 }
+
+type Nanos = Int where -500 <= it < 500
+type Exponent = Int where -30 <= it <= 30
+
+test "a time is read as its nearest microsecond, and from halfway the later, however it's written" (
+  micros: Int,
+  nanos: Nanos,
+  exponent: Exponent,
+) {
+  total = i128(micros) * 1000 + each(Int(nanos), -500, 0, 499)
+  sign = if total < 0 { "-" } else { each("", "+") }
+  digits = "{total.abs()}".pad_start(41, '0') + "0".repeat(30)
+  point = digits.size - 39 - exponent
+  seconds = "{sign}{digits[..point]}.{digits[point..]}e{exponent}"
+  expect parse("{seconds} a").start.micros == micros
+  expect ClockTime.read(seconds) == ClockTime { micros }
+}
+
+test parse_micros {
+  "0.00000049999999999999999999999999999999999999999" => 0
+  "-0.00000050000000000000000000000000000000000000001" => -1
+  "-0.0000005"                                        => 0
+  "-0.00000009"                                       => 0
+  "0.9999995"                                         => 1_000_000
+  "1799382070.0000005"                                => 1_799_382_070_000_001
+  "0e99999999999999999999"                            => 0
+  "-7e-99999999999999999999"                          => 0
+  "7e99999999999999999999"                            => none
+  "9223372036854.7758074"                             => Int.max_value()
+  "9223372036854.7758075"                             => none
+  "-9223372036854.7758085"                            => Int.min_value()
+}
+
+test "a time may be written in just the ways that a float may" {
+  var spellings: List<Text> = [""]
+  for _ in 0..5 {
+    spellings = spellings.flat_map(start => "+-.03eE_x".char_list().map(char => "{start}{char}"))
+    for seconds in spellings {
+      is_usable = seconds.to_float() is some(number) and number.abs() < 9e12
+      expect (parse_micros(seconds) is not none) == is_usable
+    }
+  }
+}
