@@ -19,10 +19,12 @@ None.
    in the timing table. If I don't ask, there are none.
 10. If I play exact sixteenths or eighth-note triplets, with no silence of eight beats or more, and
     `--bpm` is my true tempo, the take starts from that tempo, however I syncopate.
+11. Moving my recording's clock by whole microseconds, along with any `--downbeat`, changes no page.
 
 ## Other rules
-- Lines may come in any order. Times may start anywhere, and are rounded to a microsecond before
-  silences are measured.
+- Lines may come in any order. Times may start anywhere within about 290,000 years of zero, and may have
+  a sign, an exponent and any number of digits. Each is rounded from its exact written value to the
+  nearest microsecond before silences are measured. Halfway goes to the later, even below zero.
 - Lines end with LF or CR LF. A line with another kind of line break inside it is a bad line.
 - A repeated line is a second hit. Pads' names are compared exactly, so `Snare` isn't `snare`.
 - A recording with no hits, or with a bad line, is refused. A refusal prints no notation for any take.
@@ -58,7 +60,8 @@ None.
   `92.500`, `92.`, `+92` and `1e2` aren't.
 - A click's beat k, counted forward or back from a downbeat, is k × 60 / TEMPO seconds from it, rounded
   to a microsecond, halfway to the later. A beat's parts are rounded down, as a found beat's are.
-- `--downbeat` may be any time that a hit could have. It doesn't count toward the 24 hours.
+- `--downbeat` may be any time that a hit could have, and is rounded in the same way. It doesn't
+  count toward the 24 hours.
 - Without it, a take tries a downbeat on its first hit after the pickup. Leaving out the pickup, it
   takes the hits whose nearest quarter of a beat is a beat, and moves the downbeat once by their median
   lateness. Of two middle values it uses the one nearer to zero, or the lower if they're equally near.

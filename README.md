@@ -190,7 +190,8 @@ the nearest quarter of a beat.
 
 ## What's only tested
 - Reading the options, the file, its line endings and each line's time, accepting good ones and
-  refusing bad ones.
+  refusing bad ones. That includes rounding each time to its nearest microsecond, so that moving the
+  clock by whole microseconds changes no page.
 - Printing. A test reads whole pages back, on steady, uneven and found beats and to a click. From the
   text, it checks the lengths, brackets, beat row, rest marks and hits, and works out every printed score.
 - The timing's signs, its other figures, its printed table, and that asking for it changes no note and
@@ -200,7 +201,8 @@ the nearest quarter of a beat.
 - That a take gets the page that it would get alone, whatever is played in the others, and its heading.
 - That a page with no click uses the beats that the C module finds without the pickup, and counts back
   by the first.
-- Where a take places its own downbeat, and that `--downbeat` is on the same clock as the lines.
+- Where a take places its own downbeat, and that `--downbeat` is on the same clock as the lines. Picking
+  the median is proved, but not which hits' latenesses it's picked from.
 - That a beat's parts are evenly spaced in time, and that each hit is printed on its nearest note.
 - That the old version puts each hit where the C module did, and that the page leaves out only silent
   bars at the end, and their scores.

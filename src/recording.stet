@@ -1,4 +1,5 @@
 // Reads a recording, which has a line such as `1.250 snare` for each hit.
+import decimal
 
 // This limits the whole recording, and not each take.
 const max_micros = 24 * 60 * 60 * 1_000_000
@@ -103,9 +104,20 @@ fn parse_entry(words: [Str], number: Int) -> Entry {
   Entry { line_number: number, micros, pad }
 }
 
+// Rounds the exact value that's written, and from halfway to the later microsecond. So moving a
+// clock by whole microseconds moves all of its times alike, even across zero.
 fn parse_micros(seconds: Str) -> Int? {
-  number = try seconds.to_float()
-  (number * 1_000_000.0).round().to_int()
+  written = try decimal.split(seconds)
+  (digits, scale) = written.significant()
+  extra_places = max(-scale - Seconds.places, 0)
+  if extra_places > digits.size { return 0 }  // It's under a tenth of a microsecond.
+
+  // The digits don't end with a zero, so just "5" is halfway.
+  kept = digits[..digits.size - extra_places]
+  extra = digits[kept.size..]
+  whole = i128(try "0{kept}".to_u64())
+  rounded = if written.is_negative { -whole - Int(extra > "5") } else { whole + Int(extra >= "5") }
+  decimal.from_digits(rounded, scale + extra_places, Seconds.places)
 }
 
 fn Entry.hit_since(self, first_micros: Int) -> Hit {
