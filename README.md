@@ -46,7 +46,7 @@ true tempo if you know it.
 
 | For a take that opens with | `--bpm` has to be within about |
 |-|-|
-| a groove, a clave, whole or half notes, or any even notes down to sixteenths | 8% |
+| a groove, a clave, or steady whole, half or quarter notes, eighths, eighth-note triplets or sixteenths | 8% |
 | sextuplets, quarter-note triplets, a run of dotted eighths, or just a few whole notes | 3% |
 | 32nds, loose or sparse syncopation, or hits that are two bars apart | 1%, and now and then exact |
 
