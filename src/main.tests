@@ -1,5 +1,6 @@
 import decimal
 import server/scenarios { CommandResult, run_command }
+import ./command/pages { joined_takes, twin_page }
 import ./helpers { Pad, SmallMeter, SmallPickup, SmallWeight }
 
 const triplet = "0 snare\n0.2 snare\n0.4 snare\n0.6 snare\n0.6 kick\n"
@@ -144,34 +145,6 @@ test "bad input is reported, and nothing is printed" with scenarios {
   })
 }
 
-// A page whose two versions are the same, with no error and no triplet.
-fn plain_page(title: Str, clutter: Int, bars: Str) -> Text {
-  scores = "    0.0{"{clutter}".pad_start(9)}         0{"{10 * clutter}.0".pad_start(7)}"
-  twin_page(title, bars, scores)
-}
-
-// A page whose two versions are the same.
-fn twin_page(title: Str, bars: Str, scores: Str) -> Text {
-  """
-    {title}
-
-    == old: snapped to quarters of a beat ==
-
-    {bars}
-
-    == new: divided into twos and threes ==
-
-    {bars}
-
-    == score: error in ms + 10 * clutter, and lower is better ==
-
-         error  clutter  triplets  score
-    old{scores}
-    new{scores}
-
-    """
-}
-
 fn line(micros: Int, pad: Str) -> Text {
   "{micros / 1_000_000}.{(micros % 1_000_000).zero_pad(6)} {pad}\n"
 }
@@ -196,11 +169,11 @@ test "an exercise after a break is written at its own tempo, from beat one" with
     pad     x
     """
 
-  first = plain_page("17 hits in 3 bars of 4/4, at about 80 beats a minute", 34, eighths)
-  second = plain_page("17 hits in 3 bars of 4/4, at about 120 beats a minute", 34, eighths)
+  first = twin_page("17 hits in 3 bars of 4/4, at about 80 beats a minute", 34, eighths)
+  second = twin_page("17 hits in 3 bars of 4/4, at about 120 beats a minute", 34, eighths)
   with_tool(() => {
     expect run_command("", input: (slow + fast).join(""))
-      == CommandResult { stdout: "=== take 1 of 2 ===\n\n{first}\n=== take 2 of 2 ===\n\n{second}" }
+      == CommandResult { stdout: joined_takes([first, second]) }
   })
 }
 
@@ -253,12 +226,12 @@ test "after a rest of eight beats, a pickup is still on its \"and\"" with scenar
 
   with_tool(() => {
     expect run_command(each("", "--bpm 85"), input: input)
-      == CommandResult { stdout: twin_page(title, bars, "    8.9       74         0  748.9") }
+      == CommandResult { stdout: twin_page(title, 74, bars, error_ms: 8.9) }
   })
 }
 
 test "after eight beats and a quarter, the next hit is on a beat" with scenarios {
-  page = plain_page("24 hits in 4 bars of 4/4, at about 102 beats a minute", 36, """
+  page = twin_page("24 hits in 4 bars of 4/4, at about 102 beats a minute", 36, """
     bar 1, score 160.0
     {rock_bar}
 
@@ -280,11 +253,9 @@ test "after eight beats and a quarter, the next hit is on a beat" with scenarios
   })
 }
 
-// A page at 100 beats a minute, whose bars are all this one.
-fn repeated_page(hits: Int, count: Size, bar_clutter: Int, bar: Str) -> Text {
-  bars = List.filled_by(count, at => "bar {at + 1}, score {10 * bar_clutter}.0\n{bar}")
-  title = "{hits} hits in {count} bars of 4/4, at about 100 beats a minute"
-  plain_page(title, count * bar_clutter, bars.join("\n\n"))
+// Numbers so many copies of one bar, which has no error.
+fn repeated_bars(count: Size, clutter: Int, bar: Str) -> Text {
+  List.filled_by(count, at => "bar {at + 1}, score {10 * clutter}.0\n{bar}").join("\n\n")
 }
 
 // Plays these sixteenths of each bar, at 100 beats a minute.
@@ -298,12 +269,13 @@ fn four_bars(sixteenths: [Int], pad: Str) -> Text {
 }
 
 test "half notes are written at their own tempo, when --bpm is 7% too fast" with scenarios {
-  page = repeated_page(16, 8, 4, """
+  bars = repeated_bars(8, 4, """
     beat    1  3
     length  2  2
     kick    x  .
     snare   .  x
     """)
+  page = twin_page("16 hits in 8 bars of 4/4, at about 100 beats a minute", 32, bars)
   lines = List.filled_by(16, at => line(at * 1_200_000, if at % 2 == 0 { "kick" } else { "snare" }))
   with_tool(() => {
     expect run_command("--bpm 107", input: lines.join("")) == CommandResult { stdout: page }
@@ -311,11 +283,12 @@ test "half notes are written at their own tempo, when --bpm is 7% too fast" with
 }
 
 test "so is a clave, when it's 6% too slow" with scenarios {
-  page = repeated_page(20, 4, 16, """
+  bars = repeated_bars(4, 16, """
     beat    1           2      3      4
     length  8  16r  16  8r  8  8r  8  4
     clave   x  .    x   .   x  .   x  x
     """)
+  page = twin_page("20 hits in 4 bars of 4/4, at about 100 beats a minute", 64, bars)
   with_tool(() => {
     expect run_command("--bpm 94", input: four_bars([0, 3, 6, 10, 12], "clave"))
       == CommandResult { stdout: page }
@@ -323,11 +296,12 @@ test "so is a clave, when it's 6% too slow" with scenarios {
 }
 
 test "syncopation that fits --bpm is written as syncopation" with scenarios {
-  page = repeated_page(20, 4, 16, """
+  bars = repeated_bars(4, 16, """
     beat    1     2      3      4
     length  8  8  8r  8  8r  8  8r  8
     snare   x  x  .   x  .   x  .   x
     """)
+  page = twin_page("20 hits in 4 bars of 4/4, at about 100 beats a minute", 64, bars)
   with_tool(() => {
     expect run_command("--bpm 100", input: four_bars([0, 2, 6, 10, 14], "snare"))
       == CommandResult { stdout: page }
@@ -395,13 +369,12 @@ test "each take gets the page that it would get alone, whatever is played in the
       page =
         run_command("{options} {beat_options(tempo, click, beat_one, pickup)}", input: input).stdout
       expect page.starts_with("{input.lines().size.with_noun("hit", "hits")} in ")
-      heading = if alone.size > 1 { "=== take {index + 1} of {alone.size} ===\n\n" } else { "" }
-      pages.push(heading + page)
+      pages.push(page)
     }
 
     beats = beat_options(tempo, click, downbeat.map(time => Int(time)), pickup)
     expect run_command("{options} {beats}", input: whole)
-      == CommandResult { stdout: pages.join("\n") }
+      == CommandResult { stdout: joined_takes(pages) }
   })
 }
 
@@ -438,7 +411,7 @@ test "moving the clock by whole microseconds, along with any --downbeat, changes
 }
 
 test "a silence of exactly 10 seconds is a rest, and a microsecond more is a break" with scenarios {
-  first = plain_page("2 hits in 3 bars of 10/4, at about 120 beats a minute", 18, """
+  first = twin_page("2 hits in 3 bars of 10/4, at about 120 beats a minute", 18, """
     bar 1, score 60.0
     beat    1  5   9
     length  1  1r  2r
@@ -453,7 +426,7 @@ test "a silence of exactly 10 seconds is a rest, and a microsecond more is a bre
     length  1  1r  2r
     kick    x  .   .
     """)
-  second = plain_page("3 hits in 1 bar of 10/4, at about 120 beats a minute", 10, """
+  second = twin_page("3 hits in 1 bar of 10/4, at about 120 beats a minute", 10, """
     bar 1, score 100.0
     beat    1  2  3   5   9
     length  4  4  2r  1r  2r
@@ -463,7 +436,7 @@ test "a silence of exactly 10 seconds is a rest, and a microsecond more is a bre
   with_tool(() => {
     input = "20.000001 snare\n0 kick\n10 kick\n20.500001 snare\n20.000001 kick\n"
     expect run_command("--bpm 120 --meter 10", input: input)
-      == CommandResult { stdout: "=== take 1 of 2 ===\n\n{first}\n=== take 2 of 2 ===\n\n{second}" }
+      == CommandResult { stdout: joined_takes([first, second]) }
   })
 }
 
@@ -474,16 +447,12 @@ test "a silence is measured between times that have been rounded" with scenarios
   })
 }
 
-// The page for a kick, and then a hit that's 10 seconds later, to a click of 120.
-fn ten_second_page(last_row: Str) -> Text {
+const ten_second_title = "2 hits in 6 bars of 4/4, to a click of 120 beats a minute"
+
+// The bars of a kick, and then a hit that's 10 seconds later, to a click of 120.
+fn ten_second_bars(last_row: Str) -> Text {
   rests = List.filled_by(4, at => "bar {at + 2}, score 20.0\nbeat    1\nlength  1r")
-  plain_page("2 hits in 6 bars of 4/4, to a click of 120 beats a minute", 12, """
-    {lone_hit_bar(1, "kick    x")}
-
-    {rests.join("\n\n")}
-
-    {lone_hit_bar(6, last_row)}
-    """)
+  "{lone_hit_bar(1, "kick    x")}\n\n{rests.join("\n\n")}\n\n{lone_hit_bar(6, last_row)}"
 }
 
 fn lone_hit_bar(number: Int, row: Str) -> Text {
@@ -491,20 +460,21 @@ fn lone_hit_bar(number: Int, row: Str) -> Text {
 }
 
 test "10 seconds are a rest between times that end in half a microsecond" with scenarios {
+  page = twin_page(ten_second_title, 12, ten_second_bars("kick    x"))
   with_tool(() => {
     expect run_command("--click 120", input: "0.0625625 kick\n10.0625625 kick\n")
-      == CommandResult { stdout: ten_second_page("kick    x") }
+      == CommandResult { stdout: page }
   })
 }
 
 test "and between such times on either side of zero" with scenarios {
-  first = ten_second_page("snare   x")
+  first = twin_page(ten_second_title, 12, ten_second_bars("snare   x"))
   title = "1 hit in 1 bar of 4/4, to a click of 120 beats a minute"
-  second = plain_page(title, 2, lone_hit_bar(1, "kick    x"))
+  second = twin_page(title, 2, lone_hit_bar(1, "kick    x"))
   with_tool(() => {
     input = "-4.9999995 kick\n5.0000005 snare\n15.0000015 kick\n"
     expect run_command("--click 120", input: input)
-      == CommandResult { stdout: "=== take 1 of 2 ===\n\n{first}\n=== take 2 of 2 ===\n\n{second}" }
+      == CommandResult { stdout: joined_takes([first, second]) }
   })
 }
 
@@ -527,7 +497,7 @@ test "nor does one for the C module's answer" with scenarios {
 }
 
 test "a sixteenth before the downbeat leaves the later hits on the beat" with scenarios {
-  page = plain_page("11 hits in 2 bars of 4/4, at about 100 beats a minute", 26, """
+  page = twin_page("11 hits in 2 bars of 4/4, at about 100 beats a minute", 26, """
     bar 1, score 100.0
     beat    1   3   4
     length  2r  4r  8r  16r  16
@@ -602,7 +572,7 @@ test "a pickup is snapped, divided and scored like any other hits" with scenario
 }
 
 test "a count-in of two whole bars gets no third" with scenarios {
-  page = plain_page("6 hits in 3 bars of 2/4, at about 120 beats a minute", 12, """
+  page = twin_page("6 hits in 3 bars of 2/4, at about 120 beats a minute", 12, """
     bar 1, score 40.0
     beat    1  2
     length  4  4
@@ -627,13 +597,13 @@ test "a count-in of two whole bars gets no third" with scenarios {
 }
 
 test "each take has its own pickup, but a tap to check the pads has none" with scenarios {
-  first = plain_page("1 hit in 1 bar of 2/4, at about 100 beats a minute", 2, """
+  first = twin_page("1 hit in 1 bar of 2/4, at about 100 beats a minute", 2, """
     bar 1, score 20.0
     beat    1
     length  2
     snare   x
     """)
-  second = plain_page("3 hits in 2 bars of 2/4, at about 100 beats a minute", 10, """
+  second = twin_page("3 hits in 2 bars of 2/4, at about 100 beats a minute", 10, """
     bar 1, score 60.0
     beat    1   2
     length  4r  8r  8
@@ -645,7 +615,7 @@ test "each take has its own pickup, but a tap to check the pads has none" with s
     kick    x  .
     snare   .  x
     """)
-  third = plain_page("4 hits in 3 bars of 2/4, at about 120 beats a minute", 12, """
+  third = twin_page("4 hits in 3 bars of 2/4, at about 120 beats a minute", 12, """
     bar 1, score 60.0
     beat    1   2
     length  4r  8r  8
@@ -662,8 +632,7 @@ test "each take has its own pickup, but a tap to check the pads has none" with s
     length  2
     kick    x
     """)
-  pages = "=== take 1 of 3 ===\n\n{first}\n=== take 2 of 3 ===\n\n{second}\n"
-    + "=== take 3 of 3 ===\n\n{third}"
+  pages = joined_takes([first, second, third])
   with_tool(() => {
     input =
       "0 snare\n30 snare\n30.3 kick\n30.9 snare\n60 tom\n60.25 kick\n60.75 snare\n61.25 kick\n"
@@ -672,21 +641,21 @@ test "each take has its own pickup, but a tap to check the pads has none" with s
 }
 
 test "a pickup that lands on the downbeat leaves its bar silent, but printed" with scenarios {
-  with_tool(() => {
-    page = run_command("--meter 1 --bpm 120 --pickup 1", input: "0 snare\n0.01 kick\n").stdout
-    expect page.starts_with("2 hits in 2 bars of 1/4, at about 120 beats a minute\n")
-    expect page.count("""
-      bar 1, score 20.0
-      beat    1
-      length  4r
+  bars = """
+    bar 1, score 20.0
+    beat    1
+    length  4r
 
-      bar 2, score 30.0
-      beat    1
-      length  4
-      kick    x
-      snare   x
-      """)
-      == 2
+    bar 2, score 30.0
+    beat    1
+    length  4
+    kick    x
+    snare   x
+    """
+  page = twin_page("2 hits in 2 bars of 1/4, at about 120 beats a minute", 4, bars, error_ms: 10.0)
+  with_tool(() => {
+    expect run_command("--meter 1 --bpm 120 --pickup 1", input: "0 snare\n0.01 kick\n")
+      == CommandResult { stdout: page }
   })
 }
 
@@ -802,11 +771,7 @@ test "exact 32nds to a click start on beat one" with scenarios {
 }
 
 test "a click's beats are counted exactly through a pickup and a long rest" with scenarios {
-  page = """
-    5 hits in 5 bars of 3/4, to a click of 92.5 beats a minute
-
-    == old: snapped to quarters of a beat ==
-
+  bars = """
     bar 1, score 82.7
     beat    1   3
     length  2r  8r  16r  16
@@ -831,41 +796,9 @@ test "a click's beats are counted exactly through a pickup and a long rest" with
     length  4r  8r  8  4
     kick    .   .   .  x
     snare   .   .   x  .
-
-    == new: divided into twos and threes ==
-
-    bar 1, score 82.7
-    beat    1   3
-    length  2r  8r  16r  16
-    snare   .   .   .    x
-
-    bar 2, score 66.4
-    beat    1  2  3
-    length  4  4  4r
-    kick    x  .  .
-    snare   .  x  .
-
-    bar 3, score 40.0
-    beat    1   3
-    length  2r  4r
-
-    bar 4, score 40.0
-    beat    1   3
-    length  2r  4r
-
-    bar 5, score 80.7
-    beat    1   2      3
-    length  4r  8r  8  4
-    kick    .   .   .  x
-    snare   .   .   x  .
-
-    == score: error in ms + 10 * clutter, and lower is better ==
-
-         error  clutter  triplets  score
-    old    9.7       30         0  309.7
-    new    9.7       30         0  309.7
-
     """
+  page =
+    twin_page("5 hits in 5 bars of 3/4, to a click of 92.5 beats a minute", 30, bars, error_ms: 9.7)
 
   with_tool(() => {
     input = "4.840 snare\n5.000 kick\n5.655 snare\n11.815 snare\n12.140 kick\n"
@@ -896,13 +829,7 @@ test "--click is from 20 to 400, with at most two decimals, and rules out --bpm"
 }
 
 test "one --downbeat holds for the takes before it and after it" with scenarios {
-  page = """
-    === take 1 of 3 ===
-
-    3 hits in 2 bars of 2/4, to a click of 120 beats a minute
-
-    == old: snapped to quarters of a beat ==
-
+  first_bars = """
     bar 1, score 60.0
     beat    1   2
     length  4r  8r  8
@@ -913,54 +840,27 @@ test "one --downbeat holds for the takes before it and after it" with scenarios 
     length  4  4
     kick    x  .
     snare   .  x
-
-    == new: divided into twos and threes ==
-
-    bar 1, score 60.0
-    beat    1   2
-    length  4r  8r  8
-    snare   .   .   x
-
-    bar 2, score 50.0
-    beat    1  2
-    length  4  4
-    kick    x  .
-    snare   .  x
-
-    == score: error in ms + 10 * clutter, and lower is better ==
-
-         error  clutter  triplets  score
-    old   10.0       10         0  110.0
-    new   10.0       10         0  110.0
-
-    === take 2 of 3 ===
-
-    2 hits in 1 bar of 2/4, to a click of 120 beats a minute
-
-    == old: snapped to quarters of a beat ==
-
+    """
+  first = twin_page(
+    "3 hits in 2 bars of 2/4, to a click of 120 beats a minute",
+    10,
+    first_bars,
+    error_ms: 10.0,
+  )
+  second_bars = """
     bar 1, score 102.5
     beat    1  2
     length  4  4
     kick    x  .
     snare   .  x
-
-    == new: divided into twos and threes ==
-
-    bar 1, score 102.5
-    beat    1  2
-    length  4  4
-    kick    x  .
-    snare   .  x
-
-    == score: error in ms + 10 * clutter, and lower is better ==
-
-         error  clutter  triplets  score
-    old   62.5        4         0  102.5
-    new   62.5        4         0  102.5
-
-    === take 3 of 3 ===
-
+    """
+  second = twin_page(
+    "2 hits in 1 bar of 2/4, to a click of 120 beats a minute",
+    4,
+    second_bars,
+    error_ms: 62.5,
+  )
+  third = """
     2 hits in 2 bars of 2/4, to a click of 120 beats a minute
 
     == old: snapped to quarters of a beat ==
@@ -999,7 +899,7 @@ test "one --downbeat holds for the takes before it and after it" with scenarios 
     input = "107.750 snare\n108.010 kick\n108.500 snare\n131.9375 kick\n132.500 snare\n"
       + "145.937 kick\n146.500 snare\n"
     expect run_command("--click 120 --downbeat 120 --meter 2", input: input)
-      == CommandResult { stdout: page }
+      == CommandResult { stdout: joined_takes([first, second, third]) }
   })
 }
 
@@ -1105,9 +1005,7 @@ test "the timing table has a row for each pad, and one for them all" with scenar
 
 test "each take has its own timing, which needs no click and is only rounded to print"
     with scenarios {
-  page = """
-    === take 1 of 2 ===
-
+  first = """
     4 hits in 1 bar of 2/4, at about 100 beats a minute
 
     == old: snapped to quarters of a beat ==
@@ -1139,8 +1037,8 @@ test "each take has its own timing, which needs no click and is only rounded to 
     snare        3      1     1     -1.0   27.0  -15.0    1
     all pads     4      1     1     -0.8   27.0  -15.0    1
 
-    === take 2 of 2 ===
-
+    """
+  second = """
     4 hits in 1 bar of 2/4, at about 100 beats a minute
 
     == old: snapped to quarters of a beat ==
@@ -1178,7 +1076,7 @@ test "each take has its own timing, which needs no click and is only rounded to 
     input = "0 snare\n0.185 snare\n0.412 snare\n0.600 kick\n20 tom\n20.29995 tom\n20.6 tom\n"
       + "20.90001 ride\n"
     expect run_command("--bpm 100 --meter 2 --timing 0", input: input)
-      == CommandResult { stdout: page }
+      == CommandResult { stdout: joined_takes([first, second]) }
   })
 }
 
@@ -1198,14 +1096,14 @@ test "the worst hit is the first of a tie, and an average is rounded once" with 
 
 test "--dots writes a dotted eighth and a sixteenth, which are spelled out without it"
     with scenarios {
-  dotted = plain_page("7 hits in 1 bar of 4/4, to a click of 100 beats a minute", 18, """
+  dotted = twin_page("7 hits in 1 bar of 4/4, to a click of 100 beats a minute", 18, """
     bar 1, score 180.0
     beat    1       2       3     4
     length  8.  16  8.  16  8  8  4
     kick    x   .   x   .   x  x  .
     snare   .   x   .   x   .  .  x
     """)
-  spelled_out = plain_page("7 hits in 1 bar of 4/4, to a click of 100 beats a minute", 18, """
+  spelled_out = twin_page("7 hits in 1 bar of 4/4, to a click of 100 beats a minute", 18, """
     bar 1, score 180.0
     beat    1           2           3     4
     length  8  16r  16  8  16r  16  8  8  4
@@ -1220,7 +1118,7 @@ test "--dots writes a dotted eighth and a sixteenth, which are spelled out witho
 }
 
 test "a note gets one dot at most, and its rest's beat number goes" with scenarios {
-  page = plain_page("9 hits in 3 bars of 4/4, to a click of 100 beats a minute", 24, """
+  page = twin_page("9 hits in 3 bars of 4/4, to a click of 100 beats a minute", 24, """
     bar 1, score 80.0
     beat    1      3
     length  4.  8  2
@@ -1248,7 +1146,7 @@ test "a note gets one dot at most, and its rest's beat number goes" with scenari
 }
 
 test "neither a syncopated note nor a rest gets a dot" with scenarios {
-  page = plain_page("5 hits in 1 bar of 4/4, to a click of 100 beats a minute", 18, """
+  page = twin_page("5 hits in 1 bar of 4/4, to a click of 100 beats a minute", 18, """
     bar 1, score 180.0
     beat    1      2           3            4
     length  8r  8  16r  16  8  8r  16r  16  4
@@ -1340,7 +1238,7 @@ test "a dotted note keeps its hits and their signs" with scenarios {
 }
 
 test "every take gets its dots, which need no click" with scenarios {
-  first = plain_page("5 hits in 2 bars of 2/4, at about 100 beats a minute", 12, """
+  first = twin_page("5 hits in 2 bars of 2/4, at about 100 beats a minute", 12, """
     bar 1, score 80.0
     beat    1  2
     length  4  8.  16
@@ -1352,7 +1250,7 @@ test "every take gets its dots, which need no click" with scenarios {
     length  4  4
     hat     x  x
     """)
-  second = plain_page("5 hits in 2 bars of 2/4, at about 100 beats a minute", 12, """
+  second = twin_page("5 hits in 2 bars of 2/4, at about 100 beats a minute", 12, """
     bar 1, score 80.0
     beat    1       2
     length  8.  16  4
@@ -1368,7 +1266,7 @@ test "every take gets its dots, which need no click" with scenarios {
   with_tool(() => {
     input = "0 hat\n0.6 hat\n1.05 snare\n1.2 hat\n1.8 hat\n20 kick\n20.45 kick\n20.6 snare\n21.2 kick\n21.8 snare\n"
     expect run_command("--bpm 100 --meter 2 --dots", input: input)
-      == CommandResult { stdout: "=== take 1 of 2 ===\n\n{first}\n=== take 2 of 2 ===\n\n{second}" }
+      == CommandResult { stdout: joined_takes([first, second]) }
   })
 }
 
