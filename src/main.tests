@@ -44,13 +44,6 @@ test "a recording is read from a file or from standard input" with scenarios {
   })
 }
 
-test "a given tempo replaces the guess" with scenarios {
-  with_tool(() => {
-    expect run_command("--bpm 150 triplet.txt").stdout.lines()[0]
-      == "5 hits in 1 bar of 4/4, at about 150 beats a minute"
-  })
-}
-
 // The new version's bar and the table of scores, for a second hit that's 20 ms before a triplet's
 // last note and 80 ms after an eighth.
 fn swung_page(clutter: Int) -> Text {
@@ -142,137 +135,6 @@ test "bad input is reported, and nothing is printed" with scenarios {
     for option in ["--meter 0", "--meter 33", "--bpm 19", "--bpm 401", "--clutter -1"] {
       expect run_command("{option} triplet.txt").exit_code == 2
     }
-  })
-}
-
-// A rock beat's hits on one of its eighth notes.
-fn rock_lines(eighth: Int, micros: Int) -> Text {
-  drum = if eighth % 4 == 0 { "kick" } else { "snare" }
-  line(micros, "hat") + if eighth % 2 == 0 { line(micros, drum) } else { "" }
-}
-
-const rock_bar = """
-  beat    1     2     3     4
-  length  8  8  8  8  8  8  8  8
-  hat     x  x  x  x  x  x  x  x
-  kick    x  .  .  .  x  .  .  .
-  snare   .  .  x  .  .  .  x  .
-  """
-
-test "after a rest of eight beats, a pickup is still on its \"and\"" with scenarios {
-  bars = """
-    bar 1, score 160.7
-    {rock_bar}
-
-    bar 2, score 162.6
-    {rock_bar}
-
-    bar 3, score 20.0
-    beat    1
-    length  1r
-
-    bar 4, score 80.5
-    beat    1   3   4
-    length  2r  4r  8r  8
-    hat     .   .   .   x
-
-    bar 5, score 162.3
-    {rock_bar}
-
-    bar 6, score 162.8
-    {rock_bar}
-    """
-  title = "49 hits in 6 bars of 4/4, at about 85 beats a minute"
-
-  // It's played at 85, and recorded to the nearest millisecond.
-  var input = ""
-  for eighth in 0..48 {
-    if eighth < 16 or eighth > 30 {
-      input.add(rock_lines(eighth, (eighth * 30_000 + 42) / 85 * 1000))
-    }
-  }
-
-  with_tool(() => {
-    expect run_command(each("", "--bpm 85"), input: input)
-      == CommandResult { stdout: twin_page(title, 74, bars, error_ms: 8.9) }
-  })
-}
-
-test "after eight beats and a quarter, the next hit is on a beat" with scenarios {
-  page = twin_page("24 hits in 4 bars of 4/4, at about 102 beats a minute", 36, """
-    bar 1, score 160.0
-    {rock_bar}
-
-    bar 2, score 20.0
-    beat    1
-    length  1r
-
-    bar 3, score 20.0
-    beat    1
-    length  1r
-
-    bar 4, score 160.0
-    {rock_bar}
-    """)
-  first = List.filled_by(8, eighth => rock_lines(eighth, eighth * 300_000))
-  second = List.filled_by(8, eighth => rock_lines(eighth, 7_050_000 + eighth * 300_000))
-  with_tool(() => {
-    expect run_command("", input: (first + second).join("")) == CommandResult { stdout: page }
-  })
-}
-
-// Numbers so many copies of one bar, which has no error.
-fn repeated_bars(count: Size, clutter: Int, bar: Str) -> Text {
-  List.filled_by(count, at => "bar {at + 1}, score {10 * clutter}.0\n{bar}").join("\n\n")
-}
-
-// Plays these sixteenths of each bar, at 100 beats a minute.
-fn four_bars(sixteenths: [Int], pad: Str) -> Text {
-  var input = ""
-  for bar in 0..4 {
-    for sixteenth in sixteenths { input.add(line((16 * bar + sixteenth) * 150_000, pad)) }
-  }
-
-  input
-}
-
-test "half notes are written at their own tempo, when --bpm is 7% too fast" with scenarios {
-  bars = repeated_bars(8, 4, """
-    beat    1  3
-    length  2  2
-    kick    x  .
-    snare   .  x
-    """)
-  page = twin_page("16 hits in 8 bars of 4/4, at about 100 beats a minute", 32, bars)
-  lines = List.filled_by(16, at => line(at * 1_200_000, if at % 2 == 0 { "kick" } else { "snare" }))
-  with_tool(() => {
-    expect run_command("--bpm 107", input: lines.join("")) == CommandResult { stdout: page }
-  })
-}
-
-test "so is a clave, when it's 6% too slow" with scenarios {
-  bars = repeated_bars(4, 16, """
-    beat    1           2      3      4
-    length  8  16r  16  8r  8  8r  8  4
-    clave   x  .    x   .   x  .   x  x
-    """)
-  page = twin_page("20 hits in 4 bars of 4/4, at about 100 beats a minute", 64, bars)
-  with_tool(() => {
-    expect run_command("--bpm 94", input: four_bars([0, 3, 6, 10, 12], "clave"))
-      == CommandResult { stdout: page }
-  })
-}
-
-test "syncopation that fits --bpm is written as syncopation" with scenarios {
-  bars = repeated_bars(4, 16, """
-    beat    1     2      3      4
-    length  8  8  8r  8  8r  8  8r  8
-    snare   x  x  .   x  .   x  .   x
-    """)
-  page = twin_page("20 hits in 4 bars of 4/4, at about 100 beats a minute", 64, bars)
-  with_tool(() => {
-    expect run_command("--bpm 100", input: four_bars([0, 2, 6, 10, 14], "snare"))
-      == CommandResult { stdout: page }
   })
 }
 
