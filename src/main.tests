@@ -9,7 +9,7 @@ pub fn with_tool(scene: fn()) {
   scenarios.run(main, autostart: false, files: [("triplet.txt", triplet)], scene)
 }
 
-const triplet_sheet = """
+pub const triplet_sheet = """
   5 hits in 1 bar of 2/4, at about 100 beats a minute
 
   == old: snapped to quarters of a beat ==
@@ -117,42 +117,6 @@ test "a closing crash that's a little early is written on the downbeat" with sce
       new   50.0       10         0  150.0
 
       """
-  })
-}
-
-fn refusal(exit_code: Int, message: Str) -> CommandResult {
-  CommandResult { exit_code, stderr: "drumscribe: {message}\n" }
-}
-
-test "bad input is reported, and nothing is printed" with scenarios {
-  with_tool(() => {
-    scenarios.write_file("take.mid", [0xff, 0x2f])
-    expect run_command("take.mid") == refusal(1, "the recording isn't UTF-8 text")
-    expect run_command("", input: "# silence\n") == refusal(1, "the recording has no hits")
-    expect run_command("", input: "0 kick\nsnare 1\n")
-      == refusal(1, "line 2: the time isn't a usable number of seconds")
-    expect run_command("lost.txt") == refusal(2, "\"lost.txt\": no such file or folder")
-    for option in ["--meter 0", "--meter 33", "--bpm 19", "--bpm 401", "--clutter -1"] {
-      expect run_command("{option} triplet.txt").exit_code == 2
-    }
-  })
-}
-
-test "a refusal in a later take prints nothing of the earlier ones" with scenarios {
-  with_tool(() => {
-    expect run_command("", input: "0 kick\n0.6 snare\n30 kick\nsoon snare\n")
-      == refusal(1, "line 4: the time isn't a usable number of seconds")
-    expect run_command("", input: "0 kick\n50000 kick\n86400.000001 kick\n")
-      == refusal(1, "line 3: this hit is more than 24 hours after the first")
-  })
-}
-
-test "nor does one for the C module's answer" with scenarios {
-  with_tool(() => {
-    old_module.OldModule.snap.answer_next([0])
-    old_module.OldModule.snap.answer_next([1])
-    expect run_command("", input: "0 kick\n30 kick\n")
-      == refusal(1, "the C module lost, reordered or misplaced a hit")
   })
 }
 
@@ -319,19 +283,6 @@ test "a pickup that lands on the downbeat leaves its bar silent, but printed" wi
   })
 }
 
-test "--pickup is a whole number from 0 to 1000" with scenarios {
-  with_tool(() => {
-    for count in [0, 5, 1000] {
-      expect run_command("--meter 2 --pickup {count} triplet.txt").stdout == triplet_sheet
-    }
-
-    for bad in ["1001", "-1", "1.5", "one", ""] {
-      refused = run_command("--pickup {bad}", input: "0 snare\n")
-      expect refused.exit_code == 2 and refused.stdout == "" and refused.stderr.contains("--pickup")
-    }
-  })
-}
-
 test "with a click, one sloppy first hit doesn't shift the others" with scenarios {
   page = """
     10 hits in 2 bars of 4/4, to a click of 150 beats a minute
@@ -467,27 +418,6 @@ test "a click's beats are counted exactly through a pickup and a long rest" with
   })
 }
 
-fn expect_bad_option(options: Str, named: Str) {
-  refused = run_command(options, input: "0 snare\n0.5 snare\n")
-  expect refused.exit_code == 2 and refused.stdout == "" and refused.stderr.contains(named)
-}
-
-test "--click is from 20 to 400, with at most two decimals, and rules out --bpm" with scenarios {
-  with_tool(() => {
-    for tempo in ["20", "20.01", "399.9", "400"] {
-      expect run_command("--click {tempo}", input: "0 snare\n").stdout.lines()[0]
-        == "1 hit in 1 bar of 4/4, to a click of {tempo} beats a minute"
-    }
-
-    for bad in ["19.99", "400.01", "92.505", "92.500", "92.", "+92", "-92", "1e2", "fast", ""] {
-      expect_bad_option("--click {bad}", "--click")
-    }
-
-    expect_bad_option("--click 120 --bpm 120", "--bpm")
-    expect run_command("--click 120", input: "") == refusal(1, "the recording has no hits")
-  })
-}
-
 test "one --downbeat holds for the takes before it and after it" with scenarios {
   first_bars = """
     bar 1, score 60.0
@@ -574,18 +504,6 @@ test "a downbeat may be as far from the hits as two times can be" with scenarios
   })
 }
 
-test "--downbeat is a time, and needs --click and no pickup" with scenarios {
-  with_tool(() => {
-    for bad in ["soon", "1,5", "NaN", "inf", "1e300", ""] {
-      expect_bad_option("--click 120 --downbeat {bad}", "--downbeat")
-    }
-
-    expect_bad_option("--downbeat 0", "--click")
-    expect_bad_option("--click 120 --downbeat 0 --pickup 1", "--pickup")
-    expect run_command("--click 120 --downbeat -.5 --pickup 0 triplet.txt").exit_code == 0
-  })
-}
-
 test "--timing signs the new version's hits, in time order within a cell" with scenarios {
   with_tool(() => {
     input = "0.525 snare\n0.5 snare\n0.475 snare\n0.02 hat\n-0.020001 kick\n"
@@ -593,16 +511,6 @@ test "--timing signs the new version's hits, in time order within a cell" with s
     blocks = page.split_text("\n\n").list()
     expect blocks[2].ends_with("hat     x  .\nkick    x  .\nsnare   .  x3")
     expect blocks[4].ends_with("hat     x   .\nkick    x-  .\nsnare   .   x3-+")
-  })
-}
-
-test "--timing is a whole number from 0 to 1000" with scenarios {
-  with_tool(() => {
-    for limit in [0, 1000] {
-      expect run_command("--timing {limit} triplet.txt").exit_code == 0
-    }
-
-    for bad in ["1001", "-1", "1.5", "soon", ""] { expect_bad_option("--timing {bad}", "--timing") }
   })
 }
 
@@ -927,15 +835,5 @@ test "every take gets its dots, which need no click" with scenarios {
     input = "0 hat\n0.6 hat\n1.05 snare\n1.2 hat\n1.8 hat\n20 kick\n20.45 kick\n20.6 snare\n21.2 kick\n21.8 snare\n"
     expect run_command("--bpm 100 --meter 2 --dots", input: input)
       == CommandResult { stdout: joined_takes([first, second]) }
-  })
-}
-
-test "--dots takes no value, and is in the help" with scenarios {
-  with_tool(() => {
-    expect run_command("--meter 2 --dots triplet.txt") == CommandResult { stdout: triplet_sheet }
-    expect_bad_option("--dots=yes", "--dots")
-    expect run_command("--help").stdout
-      .lines()
-      .any(row => row.contains("--dots") and row.contains("dotted note"))
   })
 }
