@@ -56,7 +56,7 @@ fn expect_followed(first: Tempo, last: Tempo, parts: Int) {
 
 test "the beats follow an exercise that slowly doubles its tempo" { expect_followed(60, 120, 2) }
 
-test "they follow a slow change between tempos from 40 to 200" {
+test "the beats follow a slow change between tempos from 40 to 200" {
   tempos: List<Tempo> = [40, 60, 100, 160, 200]
   expect_followed(each(tempos), each(tempos), each(1..=4))
 }
@@ -106,7 +106,7 @@ test "a hit that ends a long pause just halfway between two beats is on a beat" 
   expect OldModule.find_beats([0, 7_000_000], 90, 1).has(7_000_000)
 }
 
-test "so is one at any twelfth of a beat, at any tempo" {
+test "a hit that ends a long pause at any twelfth of a beat is on a beat, at any tempo" {
   for tempo in 20..=400 {
     for twelfths in 8 * 12 + 2..20 * 12 {
       time = twelfths * 5_000_000 / tempo
@@ -181,7 +181,7 @@ test "any tempo within 8% of the true one finds the beats of exact playing" {
   }
 }
 
-test "and of playing at 100 that's exact or loose, even in whole notes" {
+test "any tempo within 8% of 100 finds the beats of exact or loose playing, even in whole notes" {
   twelfths = eight_bars(each(figures + [[0]]))
   looseness = each(0, 5000)
   for given in near_to(100) {
@@ -216,7 +216,7 @@ test "evenly spaced sixteenths or triplets start from their true tempo, however 
 
 type ShortGap = Int where 1 <= it <= 40
 
-test "so does any mix of them, from any note, even if it's recorded in whole milliseconds" (
+test "sixteenths mixed with triplets start from their true tempo, even in whole milliseconds" (
   tempo: Tempo,
   start: ShortGap,
   gaps: List<ShortGap>,
@@ -235,11 +235,11 @@ test "so does any mix of them, from any note, even if it's recorded in whole mil
   expect_started_from(times.map(time => time - times[0]), tempo)
 }
 
-test "so does a take of two hits" (tempo: Tempo, milliseconds: u16) {
+test "a take of two hits starts from the given tempo" (tempo: Tempo, milliseconds: u16) {
   expect_started_from([0, 2 * 60_000_000 / tempo + 1000 * Int(milliseconds)], tempo)
 }
 
-test "so does loose playing, even if it's syncopated or has a stray hit" {
+test "loose playing starts from its true tempo, even if it's syncopated or has a stray hit" {
   // The second beat is silent.
   twelfths = eight_bars(each(figures)).filter(twelfth => twelfth != 12)
   for tempo in 60..=160 {

@@ -66,7 +66,7 @@ table Pause | micros: Int {
   silence   | 250_001
 }
 
-test "they also pass at any microsecond, among flams, rolls and silences" (
+test "the C module's real answers pass at any microsecond, among flams, rolls and silences" (
   gaps: List<(u8, Pause)>,
   meter: Meter,
   tempo: Tempo?,
@@ -86,13 +86,13 @@ test "the C module is asked the same, however late in the recording a take start
   expect heard.time_at(0) == 80_000_000_000 and heard.slots == [0, 4]
 }
 
-test "it isn't told of the pickup, even of a hit at the same instant as beat one" {
+test "the C module isn't told of the pickup, even of a hit at the same instant as beat one" {
   heard = Performance(taps([0, 150, 150, 750]), 1, 100, 2)
   expect OldModule.find_beats.calls[0].args.times == [0, 600_000]
   expect heard.slots == [3, 4, 4, 8]
 }
 
-test "the fewest whole bars are added that reach back to the first hit" {
+test "a pickup adds the fewest whole bars that reach back to its first hit" {
   (beat_one, bars) = each((0, 0), (1, 1), (1_200_000, 1), (1_200_001, 2), (10_000_000, 9))
   heard = Performance(taps([0]) + [Hit { time: beat_one, pad: "kick" }], 2, 100, 1)
   expect heard.time_at(0) == beat_one - bars * 1_200_000 and heard.slots[1] == bars * 8

@@ -457,7 +457,7 @@ test "the printed page has full bars and every hit, and earns its scores" (
   proofread(played(strokes), pulse, meter, weight, pickup, tolerance)
 }
 
-test "so does a long, busy page, with the most ornate notation and the plainest" {
+test "a long, busy page reads back right, with the most ornate notation and the plainest" {
   pulse = each(Pulse.found, :uneven([410_003, 1_250_000, 777_777]))
   (meter, weight) = each((4, 0), (7, 1), (3, 10), (32, 30), (1, 10_000))
   proofread(flurry(meter, 300), pulse, meter, weight, each(0, 40), 15)
@@ -518,7 +518,7 @@ fn proofread_to_click(
   expect title.ends_with(", to a click of {F64(tempo.hundredths) / 100.0} beats a minute")
 }
 
-test "so does a page that's played to a click" (
+test "a page that's played to a click has full bars and every hit, and earns its scores" (
   strokes: Strokes,
   tempo: ClickTempo,
   downbeat: i32?,
@@ -538,7 +538,7 @@ test "so does a page that's played to a click" (
   )
 }
 
-test "and a long, loose one, wherever its downbeat is" {
+test "a long, loose page to a click reads back right, wherever its downbeat is" {
   (hundredths, meter, weight) =
     each((2000, 4, 0), (9250, 3, 10), (20_480, 7, 30), (39_999, 1, 1000))
   (downbeat, pickup) = each((none, 0), (none, 40), (some(1), 0), (some(-86_400_000_001), 0))

@@ -60,7 +60,7 @@ fn marks_after_slip(early_ms: Int, options: Str) -> Text {
   rows[rows.size - 1].words().list()[2..5].join(" ")
 }
 
-test "a first hit over an eighth of a beat from the click shifts the take, unless --downbeat is given"
+test "a first hit over an eighth of a beat out shifts the others, unless --downbeat is given"
     with scenarios {
   with_tool(() => {
     expect marks_after_slip(74, "") == "64 1 0"

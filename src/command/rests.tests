@@ -57,7 +57,7 @@ test "after a rest of eight beats, a pickup is still on its \"and\"" with scenar
   })
 }
 
-test "after eight beats and a quarter, the next hit is on a beat" with scenarios {
+test "after a rest of eight beats and a quarter, the next hit is on a beat" with scenarios {
   page = twin_page("24 hits in 4 bars of 4/4, at about 102 beats a minute", 36, """
     bar 1, score 160.0
     {rock_bar}
