@@ -1,6 +1,7 @@
 // The command's main job, and --clutter. The tests of its other options, of takes and of refusals
 // are in command/.
 import server/scenarios { CommandResult, run_command }
+import ./command/pages { twin_page }
 
 const triplet = "0 snare\n0.2 snare\n0.4 snare\n0.6 snare\n0.6 kick\n"
 
@@ -40,6 +41,25 @@ test "a recording is read from a file or from standard input" with scenarios {
     expect run_command("--meter 2 triplet.txt") == CommandResult { stdout: triplet_sheet }
     expect run_command("--meter 2", input: triplet).stdout == triplet_sheet
     expect run_command("--meter 2 -", input: "\u{feff}{triplet}").stdout == triplet_sheet
+  })
+}
+
+test "a recording may have comments, tabs, exponents, repeats and lines out of order"
+    with scenarios {
+  page = twin_page("6 hits in 1 bar of 4/4, at about 100 beats a minute", 11, """
+    bar 1, score 110.0
+    beat    1  2  3   4
+    length  4  4  4   4
+    Snare   .  x  .   .
+    kick    x  .  x2  .
+    snare   .  x  .   .
+    tom#2   .  .  .   x
+    """)
+  recorded = "# Tuesday, first try\r\n\r\n11.8 tom#2\r\n10 kick\r\n10.6\tsnare  # ghosted\r\n"
+    + "10.6 Snare\r\n1.12e1 kick\r\n11.2 kick\r\n"
+  with_tool(() => {
+    scenarios.write_file("practice/tuesday.txt", recorded)
+    expect run_command("--bpm 100 practice/tuesday.txt") == CommandResult { stdout: page }
   })
 }
 
@@ -116,5 +136,42 @@ test "a closing crash that's a little early is written on the downbeat" with sce
       new   50.0       10         0  150.0
 
       """
+  })
+}
+
+test "a triplet may span two beats, or sit inside another" with scenarios {
+  page = """
+    9 hits in 1 bar of 4/4, to a click of 60 beats a minute
+
+    == old: snapped to quarters of a beat ==
+
+    bar 1, score 722.2
+    beat    1           2            3                4
+    length  8  16r  16  16r  16  8r  16  16  16r  16  4
+    kick    .  .    .   .    .   .   .   .   .    .   x
+    snare   .  .    .   .    .   .   x   x   .    x2  x
+    tom     x  .    x   .    x   .   .   .   .    .   .
+
+    == new: divided into twos and threes ==
+
+    bar 1, score 300.0
+    beat      1           3                     4
+    length  3[4  4  4]  3[8  8  3[16  16  16]]  4
+    kick      .  .  .     .  .    .   .   .     x
+    snare     .  .  .     x  x    x   x   x     .
+    tom       x  x  x     .  .    .   .   .     .
+
+    == score: error in ms + 10 * clutter, and lower is better ==
+
+         error  clutter  triplets  score
+    old  472.2       25         0  722.2
+    new    0.0       30         3  300.0
+
+    """
+
+  with_tool(() => {
+    input = "0 tom\n0.666667 tom\n1.333333 tom\n2 snare\n2.333333 snare\n"
+      + "2.666667 snare\n2.777778 snare\n2.888889 snare\n3 kick\n"
+    expect run_command("--click 60 --downbeat 0", input: input) == CommandResult { stdout: page }
   })
 }

@@ -224,3 +224,43 @@ test "a downbeat may be as far from the hits as two times can be" with scenarios
     expect run_command("{options} {downbeat}", input: "{second} kick\n") == near
   })
 }
+
+test "without --downbeat, flams' grace notes place it, so the main strokes are late"
+    with scenarios {
+  page = """
+    4 hits in 1 bar of 2/4, to a click of 100 beats a minute
+
+    == old: snapped to quarters of a beat ==
+
+    bar 1, score 160.0
+    beat    1   2
+    length  4   4
+    snare   x2  x2
+
+    == new: divided into twos and threes ==
+
+    bar 1, score 160.0
+    beat    1    2
+    length  4    4
+    snare   x2+  x2+
+
+    == score: error in ms + 10 * clutter, and lower is better ==
+
+         error  clutter  triplets  score
+    old   60.0       10         0  160.0
+    new   60.0       10         0  160.0
+
+    == timing in ms: - is early and + is late ==
+
+              hits  early  late  average  error  worst  bar
+    snare        4      0     2    +15.0   60.0  +30.0    1
+    all pads     4      0     2    +15.0   60.0  +30.0    1
+
+    """
+
+  with_tool(() => {
+    input = "0.97 snare\n1 snare\n1.57 snare\n1.6 snare\n"
+    expect run_command("--click 100 --meter 2 --timing 10", input: input)
+      == CommandResult { stdout: page }
+  })
+}

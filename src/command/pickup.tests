@@ -165,3 +165,19 @@ test "a pickup that lands on the downbeat leaves its bar silent, but printed" wi
       == CommandResult { stdout: page }
   })
 }
+
+test "a 32nd-note pickup to a click is written on the downbeat" with scenarios {
+  bars = """
+    bar 1, score 185.0
+    beat    1  2  3
+    length  4  4  2r
+    kick    x  .  .
+    snare   x  x  .
+    """
+  title = "3 hits in 1 bar of 4/4, to a click of 60 beats a minute"
+  page = twin_page(title, 6, bars, error_ms: 125.0)
+  with_tool(() => {
+    input = "0.875 snare\n1 kick\n2 snare\n"
+    expect run_command("--click 60 --pickup 1", input: input) == CommandResult { stdout: page }
+  })
+}

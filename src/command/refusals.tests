@@ -17,6 +17,10 @@ test "bad input is reported, and nothing is printed" with scenarios {
     scenarios.write_file("take.mid", [0xff, 0x2f])
     expect run_command("take.mid") == refusal(1, "the recording isn't UTF-8 text")
     expect run_command("", input: "# silence\n") == refusal(1, "the recording has no hits")
+    expect run_command("", input: "# nothing was played\n\n")
+      == refusal(1, "the recording has no hits")
+    expect run_command("", input: "0 kick\n86400.000001 kick\n")
+      == refusal(1, "line 2: this hit is more than 24 hours after the first")
     expect run_command("", input: "0 kick\nsnare 1\n")
       == refusal(1, "line 2: the time isn't a usable number of seconds")
     expect run_command("lost.txt") == refusal(2, "\"lost.txt\": no such file or folder")

@@ -160,3 +160,46 @@ test "the worst hit is the first of a tie, and an average is rounded once" with 
       """)
   })
 }
+
+test "a lower --clutter writes an exact 32nd as played, so --timing doesn't mark it"
+    with scenarios {
+  page = """
+    5 hits in 1 bar of 7/4, to a click of 100 beats a minute
+
+    == old: snapped to quarters of a beat ==
+
+    bar 1, score 125.0
+    beat    1  2  3   5  7
+    length  4  4  2r  2  4
+    kick    x  x  .   .  x
+    snare   .  x  .   x  .
+
+    == new: divided into twos and threes ==
+
+    bar 1, score 90.0
+    beat    1                2  3   5  7
+    length  8  16r  32r  32  4  2r  2  4
+    kick    x  .    .    .   x  .   .  x
+    snare   .  .    .    x   .  .   x  .
+
+    == score: error in ms + 5 * clutter, and lower is better ==
+
+         error  clutter  triplets  score
+    old   75.0       10         0  125.0
+    new    0.0       18         0   90.0
+
+    == timing in ms: - is early and + is late ==
+
+              hits  early  late  average  error  worst  bar
+    kick         3      0     0      0.0    0.0    0.0    1
+    snare        2      0     0      0.0    0.0    0.0    1
+    all pads     5      0     0      0.0    0.0    0.0    1
+
+    """
+
+  with_tool(() => {
+    input = "0 kick\n0.525 snare\n0.6 kick\n2.4 snare\n3.6 kick\n"
+    expect run_command("--click 100 --downbeat 0 --meter 7 --clutter 5 --timing 10", input: input)
+      == CommandResult { stdout: page }
+  })
+}
