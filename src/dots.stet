@@ -12,10 +12,10 @@ pub fn spell(notes: [Note], has_dots: Bool) -> List<Column> {
   claim result.flat_map(column => spelled_out(column)) == notes.map(note => symbol_of(note))
 
   // No hit moves, and no rest is dotted.
-  claim result.map(column => column.note).filter(note => note.first != note.end)
-    == notes.filter(note => note.first != note.end)
+  claim result.map(column => column.note).filter(note => not note.is_rest())
+    == notes.filter(note => not note.is_rest())
   claim every column in result {
-    if column.is_dotted { column.note.first != column.note.end }
+    if column.is_dotted { not column.note.is_rest() }
   }
 
   claim if not has_dots { result == notes.map(note => Column { note }) }
@@ -24,7 +24,7 @@ pub fn spell(notes: [Note], has_dots: Bool) -> List<Column> {
   for at, note in notes {
     invariant columns.flat_map(column => spelled_out(column))
       == notes[..at].map(done => symbol_of(done))
-    invariant if at > 0 and notes[at - 1].first != notes[at - 1].end {
+    invariant if at > 0 and not notes[at - 1].is_rest() {
       columns.last() == Column { note: notes[at - 1] }
     }
 
@@ -42,8 +42,8 @@ fn takes_in(note: Note, next: Note) -> Bool {
   // Otherwise a dot would move time into a triplet or out of one.
   is_in_same_triplets = note.span.closes == 0 and next.span.opens == 0 and next.span.closes == 0
   hides_beat = next.span.start % beat_ticks == 0 and note.span.start % beat_ticks != 0
-  note.first != note.end
-    and next.first == next.end
+  not note.is_rest()
+    and next.is_rest()
     and next.span.value == 2 * note.span.value
     and is_in_same_triplets
     and not hides_beat

@@ -41,7 +41,7 @@ fn beats_lasting(periods: [Period], hits: [Hit], meter: Meter) -> List<Int> {
 // It stops after the last bar that has a hit.
 pub fn rhythm(written: Notation) -> Text {
   bars = written.bars[..written.used_bar_count()].map(bar => bar.notes.map(note => {
-    hits = if note.first == note.end { "r" } else { "+".repeat(note.end - note.first - 1) }
+    hits = if note.is_rest() { "r" } else { "+".repeat(note.end - note.first - 1) }
     "{"[".repeat(note.span.opens)}{note.span.value}{hits}{"]".repeat(note.span.closes)}"
   }))
 

@@ -3,8 +3,15 @@
 import ./reader { Reader }
 import ./span { Span }
 
-// It holds the recording's hits first..end. If that's none, it's a rest.
+// It holds its take's hits first..end.
 pub data Note { span: Span, first: Size, end: Size }
+
+pub fn Note.is_rest(self) -> Bool {
+  // Other claims call this too, so it has its own: a rest holds no hits.
+  claim result == (@first <= @end and hits_in([self]).is_empty())
+
+  @first == @end
+}
 
 pub data Bar { notes: List<Note> }
 
@@ -13,7 +20,7 @@ pub type Notation {
   pub readonly bar_ticks: Size,
   pub readonly hit_count: Size,
 }
-  // Read from left to right, it has every hit once, in the recording's order.
+  // Read from left to right, it has every hit once, in the take's order.
   claim @bars.flat_map(bar => hits_in(bar.notes)) == range_list(0, @hit_count)
   claim every bar in @bars { ticks_in(bar.notes) == @bar_ticks }
 
@@ -27,10 +34,10 @@ pub spec fn Notation.all_notes(self) -> [Note] { @bars.flat_map(bar => bar.notes
 pub fn Notation.used_bar_count(self) -> Size {
   claim result <= @bars.size
   claim every bar in @bars[result..] {
-    every note in bar.notes { note.first == note.end }
+    every note in bar.notes { note.is_rest() }
   }
 
-  last = @bars.find_last_where(bar => bar.notes.any(note => note.first != note.end)) else return 0
+  last = @bars.find_last_where(bar => bar.notes.any(note => not note.is_rest())) else return 0
   last + 1
 }
 

@@ -130,7 +130,7 @@ fn opening(note: Note) -> Text { "3[".repeat(note.span.opens) }
 fn length(column: dots.Column) -> Text {
   note = column.note
   dot = if column.is_dotted { "." } else { "" }
-  rest_mark = if note.first == note.end { "r" } else { "" }
+  rest_mark = if note.is_rest() { "r" } else { "" }
   "{opening(note)}{note.span.value}{dot}{rest_mark}{"]".repeat(note.span.closes)}"
 }
 
