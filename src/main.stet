@@ -11,7 +11,7 @@ import ./performance { Performance, Pickup }
 import ./recording { ClockTime, Hit }
 import ./score { Weight, total_cost }
 import ./search
-import ./sheet { Page, Version }
+import ./sheet { Page, Settings }
 import ./span { Meter }
 import ./takes
 import ./timing { Tolerance }
@@ -55,23 +55,23 @@ type NotText {}
 
 fn run(options: Options) {
   // There's a page for each take of the hits that were read, under the options that were given.
-  claim before sheet.text(pages, weight, has_dots) {
+  claim before sheet.text(pages, settings) {
     last recording.parse returned played
       and last takes.split returned all_takes
       and takes.are_takes_of(all_takes, played.hits)
       and pages.size == all_takes.size
-      and weight == options.weight
-      and has_dots == options.has_dots
+      and settings.weight == options.weight
+      and settings.tolerance == options.tolerance
+      and settings.has_dots == options.has_dots
       and every index, page in pages {
         page.heard.hits == all_takes[index]
           and page.heard.meter == options.meter
           and has_right_beats(page.heard, played.start, options)
-          and page.versions.map(version => version.tolerance) == [none, options.tolerance]
       }
   }
 
-  claim before sheet.text(pages, weight, _) {
-    every page in pages { is_well_written(page, weight) }
+  claim before sheet.text(pages, settings) {
+    every page in pages { is_well_written(page, settings.weight) }
   }
 
   claim before io.write_stdout(bytes) { last sheet.text returned text and bytes == text.bytes }
@@ -79,7 +79,13 @@ fn run(options: Options) {
 
   recorded = recording.parse(read_input(options.file))
   pages = takes.split(recorded.hits).map(played => write_page(played, recorded.start, options))
-  io.write_stdout(sheet.text(pages, options.weight, options.has_dots))
+  settings = Settings {
+    weight: options.weight,
+    tolerance: options.tolerance,
+    has_dots: options.has_dots,
+  }
+
+  io.write_stdout(sheet.text(pages, settings))
 }
 
 // It's given just one take's hits, so that no other take can change the page.
@@ -89,10 +95,6 @@ fn write_page(hits: [Hit], start: ClockTime, options: Options) -> Page {
   }
 
   claim if succeeds { has_right_beats(result.heard, start, options) }
-  claim if succeeds {
-    result.versions.map(version => version.tolerance) == [none, options.tolerance]
-  }
-
   claim if succeeds { is_well_written(result, options.weight) }
 
   downbeat = options.downbeat.map(time => i128(time.micros) - start.micros)
@@ -101,21 +103,7 @@ fn write_page(hits: [Hit], start: ClockTime, options: Options) -> Page {
     none => Performance(hits, options.meter, options.tempo, options.pickup)
   }
 
-  versions: List<Version> = [
-    Version {
-      name: "old",
-      method: "snapped to quarters of a beat",
-      written: fixed_grid.write(heard),
-    },
-    Version {
-      name: "new",
-      method: "divided into twos and threes",
-      written: search.write(heard, options.weight),
-      tolerance: options.tolerance,
-    },
-  ]
-
-  Page { heard, versions }
+  Page { heard, snapped: fixed_grid.write(heard), searched: search.write(heard, options.weight) }
 }
 
 // A Performance's own claims say that it keeps to its click.
@@ -127,14 +115,13 @@ spec fn has_right_beats(heard: Performance, start: ClockTime, options: Options) 
   }
 }
 
-// Both of its versions have every hit and the same bars, and nothing beats the second.
+// Both of its versions have every hit and the same bars, and nothing beats the new one.
 spec fn is_well_written(page: Page, weight: Weight) -> Bool {
-  page.versions is [snapped, found]
-    and is_all_of(snapped.written, page.heard)
-    and is_all_of(found.written, page.heard)
-    and search.is_best(page.heard, weight, found.written)
-    and total_cost(page.heard, weight, found.written.all_notes()).combined
-      <= total_cost(page.heard, weight, snapped.written.all_notes()).combined
+  is_all_of(page.snapped, page.heard)
+    and is_all_of(page.searched, page.heard)
+    and search.is_best(page.heard, weight, page.searched)
+    and total_cost(page.heard, weight, page.searched.all_notes()).combined
+      <= total_cost(page.heard, weight, page.snapped.all_notes()).combined
 }
 
 spec fn is_all_of(written: Notation, heard: Performance) -> Bool {

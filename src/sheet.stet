@@ -7,56 +7,82 @@ import ./score { Weight }
 import ./span { Meter, beat_ticks }
 import ./timing { Tolerance }
 
-pub data Version {
-  name: Text,
-  method: Text,
-  written: Notation,
-  tolerance: Tolerance? = none,  // if its timing is to be shown
+// One take, and the two ways that it's written.
+pub data Page { heard: Performance, snapped: Notation, searched: Notation }
+
+// How every page is to be printed.
+pub data Settings {
+  weight: Weight,
+  tolerance: Tolerance? = none,  // if the timing is to be shown
+  has_dots: Bool = false,
 }
 
-// One take, and the ways that it's written.
-pub data Page { heard: Performance, versions: List<Version> }
+table Version | label: Str | method: Str {
+  snapped     | "old"      | "snapped to quarters of a beat"
+  searched    | "new"      | "divided into twos and threes"
+}
+
+fn Page.written(self, version: Version) -> read Notation {
+  match version {
+    :snapped => @snapped
+    :searched => @searched
+  }
+}
 
 // Returns each page in turn, under a heading if there are several.
-pub fn text(pages: [Page], weight: Weight, has_dots: Bool) -> Text {
+pub fn text(pages: [Page], settings: Settings) -> Text {
   var out = ""
   for index, page in pages {
     if index > 0 { out.add("\n") }
     if pages.size > 1 { out.add("=== take {index + 1} of {pages.size} ===\n\n") }
-    out.add(page_text(page.heard, page.versions, weight, has_dots))
+    out.add(page_text(page, settings))
   }
 
   out
 }
 
 // Returns each version in turn, and then a table of their scores, and any timing.
-fn page_text(heard: Performance, versions: [Version], weight: Weight, has_dots: Bool) -> Text {
-  bar_count = shown_bar_count(versions)
-  var out = "{summary(heard, bar_count)}\n\n"
-  for version in versions {
-    out.add("== {version.name}: {version.method} ==\n\n")
-    for index, bar in version.written.bars[..bar_count] {
-      combined = score.of_notes(heard, bar.notes).combined(weight)
-      out.add("bar {index + 1}, score {milliseconds(combined)}\n")
-      out.add("{staff(heard, bar, version.tolerance, has_dots)}\n")
-    }
+fn page_text(page: Page, settings: Settings) -> Text {
+  // Each version gets the given settings, except that only the new one is timed.
+  claim before add_version(_, _, version, used) {
+    used.weight == settings.weight
+      and used.has_dots == settings.has_dots
+      and used.tolerance == if version is :searched { settings.tolerance } else { none }
   }
 
-  out.add(score_table(heard, versions, bar_count, weight))
-  for version in versions {
-    if version.tolerance is some(tolerance) {
-      out.add("\n{timing_table(timing.report(heard, version.written, tolerance))}")
-    }
+  claim before timing.report(_, written, tolerance) {
+    written == page.searched and settings.tolerance == tolerance
+  }
+
+  var out = "{summary(page.heard, shown_bar_count(page))}\n\n"
+  add_version(edit out, page, :snapped, Settings { ..settings, tolerance: none })
+  add_version(edit out, page, :searched, settings)
+  out.add(score_table(page, settings))
+  if settings.tolerance is some(tolerance) {
+    out.add("\n{timing_table(timing.report(page.heard, page.searched, tolerance))}")
   }
 
   out
 }
 
-// The page ends with the last bar in which any version has a hit.
-fn shown_bar_count(versions: [Version]) -> Size {
-  claim every version in versions { version.written.used_bar_count() <= result }
+fn add_version(edit out: Text, page: Page, version: Version, settings: Settings) {
+  out.add("== {version.label}: {version.method} ==\n\n")
+  for index, bar in shown_bars(page, version) {
+    combined = score.of_notes(page.heard, bar.notes).combined(settings.weight)
+    out.add("bar {index + 1}, score {milliseconds(combined)}\n")
+    out.add("{staff(page.heard, bar, settings)}\n")
+  }
+}
 
-  versions.map(version => version.written.used_bar_count()).max() else 0
+// The page ends with the last bar in which either version has a hit.
+fn shown_bar_count(page: Page) -> Size {
+  claim page.snapped.used_bar_count() <= result and page.searched.used_bar_count() <= result
+
+  max(page.snapped.used_bar_count(), page.searched.used_bar_count())
+}
+
+fn shown_bars(page: Page, version: Version) -> [Bar] {
+  page.written(version).bars[..shown_bar_count(page)]
 }
 
 fn summary(heard: Performance, bar_count: Size) -> Text {
@@ -73,13 +99,13 @@ fn pace(heard: Performance, bar_count: Size) -> Text {
   "at about {tempo.to_fixed(0)}"
 }
 
-fn staff(heard: Performance, bar: Bar, tolerance: Tolerance?, has_dots: Bool) -> Text {
-  columns = dots.spell(bar.notes, has_dots)
+fn staff(heard: Performance, bar: Bar, settings: Settings) -> Text {
+  columns = dots.spell(bar.notes, settings.has_dots)
   var rows: List<List<Text>> = [
     row("beat", columns, index => beat_number(columns[index].note, heard.meter)),
     ["length"] + columns.map(length),
   ]
-  for (pad, cells) in pad_cells(heard, columns, tolerance) {
+  for (pad, cells) in pad_cells(heard, columns, settings) {
     rows.push(row(pad, columns, index => note_head(cells[index])))
   }
 
@@ -103,7 +129,7 @@ data Cell { hit_count: Int = 0, signs: Text = "" }
 fn pad_cells(
   heard: Performance,
   columns: [dots.Column],
-  tolerance: Tolerance?,
+  settings: Settings,
 ) -> List<(Text, List<Cell>)> {
   var by_pad = Map<Text, List<Cell>>()
   for index, column in columns {
@@ -111,8 +137,8 @@ fn pad_cells(
     for hit in heard.hits[note.first..note.end] {
       edit cell = by_pad.get_or_insert_by(hit.pad, () => List.filled(columns.size, Cell {}))[index]
       cell.hit_count += 1
-      if tolerance is some(limit) {
-        cell.signs.add(timing.judge(timing.lateness(heard, note, hit), limit).sign)
+      if settings.tolerance is some(tolerance) {
+        cell.signs.add(timing.judge(timing.lateness(heard, note, hit), tolerance).sign)
       }
     }
   }
@@ -142,20 +168,20 @@ fn note_head(cell: Cell) -> Text {
   }
 }
 
-fn score_table(heard: Performance, versions: [Version], bar_count: Size, weight: Weight) -> Text {
+fn score_table(page: Page, settings: Settings) -> Text {
   var rows: List<List<Text>> = [["", "error", "clutter", "triplets", "score"]]
-  for version in versions {
-    total = score.of(heard, version.written.bars[..bar_count])
+  for version in Version.all {
+    total = score.of(page.heard, shown_bars(page, version))
     rows.push([
-      version.name,
+      version.label,
       milliseconds(total.error),
       "{total.clutter}",
       "{total.triplets}",
-      milliseconds(total.combined(weight)),
+      milliseconds(total.combined(settings.weight)),
     ])
   }
 
-  "== score: error in ms + {weight} * clutter, and lower is better ==\n\n"
+  "== score: error in ms + {settings.weight} * clutter, and lower is better ==\n\n"
     + unicode.format_table(rows, [:left, :right, :right, :right, :right])
 }
 

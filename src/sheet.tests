@@ -15,7 +15,7 @@ test "a bar shows its beats, triplets, rests, flams and pads" {
   for index, count in [2, 0, 1] { draft.add(half.part(0, 2).part(index, 3), count) }
   draft.add(half.part(1, 2), 2)
 
-  expect staff(heard, Bar { notes: draft.notes }, none, has_dots: false) == """
+  expect staff(heard, Bar { notes: draft.notes }, Settings { weight: 10 }) == """
     beat      1           2
     length  3[8   8r  8]  4
     kick      .   .   .   x
@@ -50,11 +50,8 @@ fn both_versions(
   tolerance: Tolerance? = none,
   has_dots: Bool = false,
 ) -> Text {
-  versions = [
-    Version { name: "old", method: "any", written: fixed_grid.write(heard) },
-    Version { name: "new", method: "any", written: search.write(heard, weight), tolerance },
-  ]
-  page_text(heard, versions, weight, has_dots)
+  page = Page { heard, snapped: fixed_grid.write(heard), searched: search.write(heard, weight) }
+  text([page], Settings { weight, tolerance, has_dots })
 }
 
 test "a last bar that only one version needs is a rest in the other" {
