@@ -29,29 +29,28 @@ test "the summary's tempo is the average over all the bars" {
   expect summary(heard, 2) == "2 hits in 2 bars of 1/4, at about 120 beats a minute"
 }
 
+// Writes a take both ways, and prints its page.
+pub fn printed_page(heard: Performance, settings: Settings) -> Text {
+  searched = search.write(heard, settings.weight)
+  text([Page { heard, snapped: fixed_grid.write(heard), searched }], settings)
+}
+
+// A row of lengths, without its label.
+pub fn printed_columns(columns: [dots.Column]) -> Text { columns.map(length).join(" ") }
+
 // Each version's rows of lengths, with | between bars.
-fn printed_lengths(
+pub fn printed_lengths(
   times: [Int],
   meter: Meter,
   weight: Weight = 10,
   has_dots: Bool = false,
 ) -> List<Text> {
   heard = on_steady_beats(taps(times), meter)
-  sections = both_versions(heard, weight, has_dots: has_dots).split_text("\n== ").list()[1..3]
+  sections = printed_page(heard, Settings { weight, has_dots }).split_text("\n== ").list()[1..3]
   sections.map(section => {
     rows = section.lines().filter(line => line.starts_with("length "))
     rows.map(line => line.words().list()[1..].join(" ")).join(" | ")
   })
-}
-
-fn both_versions(
-  heard: Performance,
-  weight: Weight,
-  tolerance: Tolerance? = none,
-  has_dots: Bool = false,
-) -> Text {
-  page = Page { heard, snapped: fixed_grid.write(heard), searched: search.write(heard, weight) }
-  text([page], Settings { weight, tolerance, has_dots })
 }
 
 test "a last bar that only one version needs is a rest in the other" {
@@ -62,45 +61,6 @@ test "a last bar that only one version needs is a rest in the other" {
 
 test "a last bar that neither version needs is left out" {
   expect printed_lengths([0, 450], 1) == ["8 16r 16", "8 16r 16"]
-}
-
-test "a dot may cross the groups of a bar, but not a bar line" {
-  expect printed_lengths([0], 3, has_dots: true) == ["2.", "2."]
-  expect printed_lengths([0], 7, has_dots: true) == ["1. 4r", "1. 4r"]
-  expect printed_lengths([0, 900], 1, has_dots: true) == ["4 | 8r 8", "4 | 8r 8"]
-}
-
-// The lengths of these spans with dots, if the one at `rest_at` is the only rest.
-fn dotted_lengths(spans: [span.Span], rest_at: Int) -> Text {
-  var draft = notation.Draft(beat_ticks)
-  for at, part in spans {
-    draft.add(part, if at == rest_at { 0 } else { 1 })
-  }
-
-  dots.spell(draft.notes, true).map(length).join(" ")
-}
-
-// Divides the first of three parts in two.
-fn uneven_triplet(whole: span.Span) -> List<span.Span> {
-  [whole.part(0, 3).part(0, 2), whole.part(0, 3).part(1, 2), whole.part(1, 3), whole.part(2, 3)]
-}
-
-test "a dot may go on a triplet's first note, but never reaches across a bracket" {
-  beat = span.of_bar(0, 1)[0]
-  (first, second) = (beat.part(0, 2), beat.part(1, 2))
-  triplet = List.filled_by(3, at => first.part(at, 3))
-  middle = beat.part(1, 3)
-  expect dotted_lengths([beat.part(0, 3), middle.part(0, 2), middle.part(1, 2), beat.part(2, 3)], 1)
-    == "3[8. 16 8]"
-
-  expect dotted_lengths([first] + List.filled_by(3, at => second.part(at, 3)), 1)
-    == "8 3[16r 16 16]"
-  sixteenth = second.part(0, 2)
-  expect dotted_lengths(
-    triplet + [sixteenth.part(0, 2), sixteenth.part(1, 2), second.part(1, 2)],
-    3,
-  ) == "3[16 16 16] 32r 32 16"
-  expect dotted_lengths(triplet + uneven_triplet(second), 3) == "3[16 16 16] 3[32r 32 16 16]"
 }
 
 test milliseconds {
@@ -403,9 +363,9 @@ fn read_page(
   weight: Weight,
   tolerance: Tolerance,
 ) -> (Text, Int) {
-  page = both_versions(heard, weight)
-  timed = both_versions(heard, weight, tolerance)
-  check_dots(timed, both_versions(heard, weight, tolerance, has_dots: true), meter)
+  page = printed_page(heard, Settings { weight })
+  timed = printed_page(heard, Settings { weight, tolerance })
+  check_dots(timed, printed_page(heard, Settings { weight, tolerance, has_dots: true }), meter)
 
   [title, snapped, searched, scores] =
     page.split_text("\n== ").list() else panic("expected two versions and their scores")
