@@ -1,4 +1,5 @@
 import ./click { ClickTempo }
+import ./click_model { ClickModel, own_downbeat }
 import ./fixed_grid
 import ./helpers {
   Pad, Pulse, SmallMeter, SmallPickup, SmallWeight, Strokes, flurry, on_beats, on_steady_beats,
@@ -420,40 +421,6 @@ test "a long, busy page reads back right, with the most ornate notation and the 
   proofread(flurry(meter, 300), pulse, meter, weight, each(0, 40), 15)
 }
 
-// When a quarter of a click's beat falls, counting from the downbeat.
-fn quarter_time(tempo: ClickTempo, downbeat: Int, quarter: Int) -> Int {
-  [start, end] = [0, 1].map(step => {
-    exact = (quarter.floor_div(4) + step) * 60_000_000 * 100
-    is_nearer_next = 2 * exact.floor_mod(tempo.hundredths) >= tempo.hundredths
-    downbeat + exact.floor_div(tempo.hundredths) + if is_nearer_next { 1 } else { 0 }
-  }) else panic("a beat has two ends")
-
-  start + (end - start) * quarter.floor_mod(4) / 4
-}
-
-fn nearest_quarter(tempo: ClickTempo, downbeat: Int, time: Int) -> Int {
-  guess = (time - downbeat) * tempo.hundredths / 1_500_000_000
-  List
-      .filled_by(7, step => guess + step - 3)
-      .min_by(quarter => ((quarter_time(tempo, downbeat, quarter) - time).abs(), -quarter))
-    else panic("there are seven")
-}
-
-fn own_downbeat(tempo: ClickTempo, hits: [Hit]) -> Int {
-  tried = Int(hits[0].time)
-  var late = List<Int>()
-  for hit in hits {
-    quarter = nearest_quarter(tempo, tried, hit.time)
-    if quarter % 4 == 0 { late.push(hit.time - quarter_time(tempo, tried, quarter)) }
-  }
-
-  middles = late.filter(value => {
-    2 * min(late.count(other => other <= value), late.count(other => other >= value)) >= late.size
-  })
-
-  tried + (middles.min_by(value => (value.abs(), value)) else panic("the first hit is on a beat"))
-}
-
 fn proofread_to_click(
   hits: [Hit],
   tempo: ClickTempo,
@@ -464,12 +431,7 @@ fn proofread_to_click(
   tolerance: Tolerance,
 ) {
   downbeat = given else own_downbeat(tempo, hits[if pickup < hits.size { pickup } else { 0 }..])
-  first = nearest_quarter(tempo, downbeat, hits[0].time).floor_div(4 * meter) * 4 * meter
-  last = nearest_quarter(tempo, downbeat, hits[hits.size - 1].time)
-  beats = List.filled_by((last - first) / 4 + 2 * meter + 2, beat => {
-    quarter_time(tempo, downbeat, first + 4 * beat)
-  })
-
+  beats = ClickModel { tempo, downbeat }.beats(hits, meter)
   heard = Performance.to_click(hits, meter, tempo, given.map(time => i128(time)), pickup)
   (title, _) = read_page(heard, hits, beats, meter, weight, tolerance)
   expect title.ends_with(", to a click of {F64(tempo.hundredths) / 100.0} beats a minute")
