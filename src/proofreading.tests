@@ -16,7 +16,7 @@ import ./timing { Tolerance }
 const beat_steps = 6 * 6 * 6 * 6 * 6 * 6
 
 // A note or a rest, as the row of lengths gives it.
-data Column {
+data PrintedNote {
   start: Int,  // in steps from the bar line
   steps: Int,
   is_rest: Bool,
@@ -29,35 +29,42 @@ fn steps_of(value: Int, depth: Int) -> Int { 4 * beat_steps * 2.pow(depth) / 3.p
 
 const note_values = [1, 2, 4, 8, 16, 32, 64]
 
-fn read_lengths(cells: [Str], meter: Meter) -> List<Column> {
-  var columns = List<Column>(), now = 0
-  var brackets = List<Int>()  // the first column of each one that's open
+fn read_lengths(cells: [Str], meter: Meter) -> List<PrintedNote> {
+  var notes = List<PrintedNote>(), now = 0
+  var brackets = List<Int>()  // the first note of each one that's open
   for cell in cells {
     value = cell.replace("3[", "").trim_chars("]").trim_suffix("r").trim_suffix(".").to_int()
       else panic("{cell} isn't a length")
     opens = cell.count("3[")
-    brackets.grow_by(opens, columns.size)
+    brackets.grow_by(opens, notes.size)
     halves = if cell.has('.') { 3 } else { 2 }
     steps = steps_of(value, brackets.size) * halves / 2
     expect note_values.has(value) and steps >= steps_of(64, 0)
-    columns.push(Column { start: now, steps, is_rest: cell.has('r'), opens, depth: brackets.size })
+    notes.push(PrintedNote {
+      start: now,
+      steps,
+      is_rest: cell.has('r'),
+      opens,
+      depth: brackets.size,
+    })
+
     now += steps
 
     for _ in 0..cell.count("]") {
       first = brackets.pop() else panic("{cell} closes a bracket that isn't open")
-      bracket_steps = now - columns[first].start
+      bracket_steps = now - notes[first].start
       expect note_values.any(plain => steps_of(plain, brackets.size) == bracket_steps)
       if bracket_steps > beat_steps {
-        for edit column in columns[first..] { column.is_in_long_triplet = true }
+        for edit note in notes[first..] { note.is_in_long_triplet = true }
       }
     }
   }
 
   expect brackets.is_empty() and now == meter * beat_steps
-  columns
+  notes
 }
 
-fn Column.clutter(self) -> Int {
+fn PrintedNote.clutter(self) -> Int {
   hardships = [
     @steps <= steps_of(32, 0),
     @steps <= steps_of(32, 1),
@@ -116,20 +123,17 @@ fn Listener.read_bar(edit self, index: Int, bar: Str) -> Tally {
   lines = bar.lines()
   [heading, beat_row, lengths, ..] = lines else panic("{bar} isn't a bar")
   expect beat_row.starts_with("beat ") and lengths.starts_with("length ") and not lengths.has('.')
-  columns = read_lengths(lengths.words().list()[1..], @meter)
-  expect lined_up(beat_row, lengths) == columns.map(column => {
-    if column.start % beat_steps == 0 { "{column.start / beat_steps + 1}" } else { "" }
+  notes = read_lengths(lengths.words().list()[1..], @meter)
+  expect lined_up(beat_row, lengths) == notes.map(note => {
+    if note.start % beat_steps == 0 { "{note.start / beat_steps + 1}" } else { "" }
   })
 
-  var tally = Tally {
-    clutter: columns.sum(column => column.clutter()),
-    triplets: lengths.count("3["),
-  }
+  var tally = Tally { clutter: notes.sum(note => note.clutter()), triplets: lengths.count("3[") }
 
-  times = columns.map(column => @time_at(index * @meter * beat_steps + column.start))
+  times = notes.map(note => @time_at(index * @meter * beat_steps + note.start))
   @note_times.extend(times)
 
-  var is_silent = List.filled(columns.size, true), last_pad = ""
+  var is_silent = List.filled(notes.size, true), last_pad = ""
   for line in lines[3..] {
     pad = line.cut(' ').0
     counts = lined_up(line, lengths).map(head => stroke_count(head))
@@ -148,7 +152,7 @@ fn Listener.read_bar(edit self, index: Int, bar: Str) -> Tally {
     }
   }
 
-  expect columns.map(column => column.is_rest) == is_silent
+  expect notes.map(note => note.is_rest) == is_silent
   expect heading == "bar {index + 1}, score {shown(tally.error + 1000 * @weight * tally.clutter)}"
   tally
 }
@@ -218,7 +222,7 @@ fn check_timing(plain: Str, timed: Str, tolerance: Tolerance, marks: [Mark]) {
   expect words_of(timed) == expected
 }
 
-// Asking for dots takes the ticket's rests into their notes, and changes nothing else.
+// Asking for dots takes in the rests that README.md's "Dots" names, and changes nothing else.
 fn check_dots(plain: Str, dotted: Str, meter: Meter) {
   before = plain.split_text("\n\n").list()
   after = dotted.split_text("\n\n").list()
@@ -254,7 +258,7 @@ fn check_dotted_bar(before: [Str], after: [Str], meter: Meter) {
     if at == 2 { continue }
     cells = lined_up(before[at], before[2])
     expect after[at].cut(' ').0 == before[at].cut(' ').0
-    expect lined_up(after[at], after[2]) == kept.map(column => cells[column])
+    expect lined_up(after[at], after[2]) == kept.map(index => cells[index])
   }
 
   // The bar and its brackets still add up, and every note starts where it did.
@@ -262,40 +266,24 @@ fn check_dotted_bar(before: [Str], after: [Str], meter: Meter) {
 }
 
 fn note_starts(lengths: Str, meter: Meter) -> List<Int> {
-  columns = read_lengths(lengths.words().list()[1..], meter)
-  columns.filter(column => not column.is_rest).map(column => column.start)
+  notes = read_lengths(lengths.words().list()[1..], meter)
+  notes.filter(note => not note.is_rest).map(note => note.start)
 }
 
-fn proofread(
-  hits: [Hit],
-  pulse: Pulse,
-  meter: Meter,
-  weight: Weight,
-  pickup: Pickup,
-  tolerance: Tolerance,
-) {
-  rest = hits[if pickup < hits.size { pickup } else { 0 }..]
-  found = pulse.beats(rest.map(hit => Hit { ..hit, time: hit.time - rest[0].time }), meter)
-  beats = counted_back(found, rest[0].time, hits[0].time, meter)
-  heard = on_beats(hits, found, meter, pickup)
-  (title, bar_count) = read_page(heard, hits, beats, meter, weight, tolerance)
-  minutes = F64(beats[bar_count * meter] - beats[0]) / 60e6
-  expect title.contains("about {(F64(bar_count * meter) / minutes).to_fixed(0)} beats")
+// One take, and the options that its page is printed with.
+data Trial { hits: List<Hit>, meter: Meter, weight: Weight, pickup: Pickup, tolerance: Tolerance }
+
+fn Trial.after_pickup(self) -> [Hit] {
+  @hits[if @pickup < @hits.size { @pickup } else { 0 }..]
 }
 
-// Prints both versions, and checks all that the page says against what was played. Returns its
-// first line, and how many bars it has.
-fn read_page(
-  heard: Performance,
-  hits: [Hit],
-  beats: [Int],
-  meter: Meter,
-  weight: Weight,
-  tolerance: Tolerance,
-) -> (Text, Int) {
-  page = printed_page(heard, Settings { weight })
-  timed = printed_page(heard, Settings { weight, tolerance })
-  check_dots(timed, printed_page(heard, Settings { weight, tolerance, has_dots: true }), meter)
+// Prints both versions, and checks all that the page says against the hits and these beats. Returns
+// its first line, and how many bars it has.
+fn Trial.read_page(self, heard: Performance, beats: [Int]) -> (Text, Int) {
+  with_timing = Settings { weight: @weight, tolerance: @tolerance }
+  page = printed_page(heard, Settings { weight: @weight })
+  timed = printed_page(heard, with_timing)
+  check_dots(timed, printed_page(heard, Settings { ..with_timing, has_dots: true }), @meter)
 
   [title, snapped, searched, scores] =
     page.split_text("\n== ").list() else panic("expected two versions and their scores")
@@ -306,31 +294,48 @@ fn read_page(
     expect section.starts_with("{name}: ")
     blocks = section.split_text("\n\n").list()
     bars = blocks[1..]
-    expect title.starts_with("{hits.size.with_noun("hit", "hits")} in {bars.size} bar")
+    expect title.starts_with("{@hits.size.with_noun("hit", "hits")} in {bars.size} bar")
 
-    var listener = Listener { unheard: hits, beats, meter, weight }, tallies = List<Tally>()
+    var listener = Listener { unheard: @hits, beats, meter: @meter, weight: @weight }
+    var tallies = List<Tally>()
     for index, bar in bars { tallies.push(listener.read_bar(index, bar)) }
     expect listener.unheard.is_empty()
 
     // Each hit is on its nearest note, and halfway goes to the later. None belongs after the page.
-    listener.note_times.push(beats[bars.size * meter])
+    listener.note_times.push(beats[bars.size * @meter])
     for mark in listener.marks {
       expect listener.note_times.min_by(note => ((note - mark.time).abs(), -note))
         == mark.written_time
     }
 
-    if name == "new" { check_timing(page, timed, tolerance, listener.marks) }
+    if name == "new" { check_timing(page, timed, @tolerance, listener.marks) }
 
     error = tallies.sum(tally => tally.error)
     clutter = tallies.sum(tally => tally.clutter)
     triplets = tallies.sum(tally => tally.triplets)
-    combined.push(error + 1000 * weight * clutter)
+    combined.push(error + 1000 * @weight * clutter)
     expect scores.lines()[3 + at].words().list().join(" ")
       == "{name} {shown(error)} {clutter} {triplets} {shown(combined[at])}"
     expect combined[at] < combined[0] or (combined[at] == combined[0] and triplets == 0)
   }
 
   (title.trim(), searched.count("\nbar "))
+}
+
+fn Trial.proofread(self, pulse: Pulse) {
+  rest = @after_pickup()
+  found = pulse.beats(rest.map(hit => Hit { ..hit, time: hit.time - rest[0].time }), @meter)
+  beats = counted_back(found, rest[0].time, @hits[0].time, @meter)
+  (title, bar_count) = @read_page(on_beats(@hits, found, @meter, @pickup), beats)
+  minutes = F64(beats[bar_count * @meter] - beats[0]) / 60e6
+  expect title.contains("about {(F64(bar_count * @meter) / minutes).to_fixed(0)} beats")
+}
+
+fn Trial.proofread_to_click(self, tempo: ClickTempo, downbeat: Int?) {
+  model = ClickModel { tempo, downbeat: downbeat else own_downbeat(tempo, @after_pickup()) }
+  heard = Performance.to_click(@hits, @meter, tempo, downbeat.map(time => i128(time)), @pickup)
+  (title, _) = @read_page(heard, model.beats(@hits, @meter))
+  expect title.ends_with(", to a click of {F64(tempo.hundredths) / 100.0} beats a minute")
 }
 
 type SmallTolerance = Int where 0 <= it <= 60
@@ -343,29 +348,14 @@ test "the printed page has full bars and every hit, and earns its scores" (
   pickup: SmallPickup,
   tolerance: SmallTolerance,
 ) {
-  proofread(played(strokes), pulse, meter, weight, pickup, tolerance)
+  Trial { hits: played(strokes), meter, weight, pickup, tolerance }.proofread(pulse)
 }
 
 test "a long, busy page reads back right, with the most ornate notation and the plainest" {
   pulse = each(Pulse.found, :uneven([410_003, 1_250_000, 777_777]))
   (meter, weight) = each((4, 0), (7, 1), (3, 10), (32, 30), (1, 10_000))
-  proofread(flurry(meter, 300), pulse, meter, weight, each(0, 40), 15)
-}
-
-fn proofread_to_click(
-  hits: [Hit],
-  tempo: ClickTempo,
-  given: Int?,
-  meter: Meter,
-  weight: Weight,
-  pickup: Pickup,
-  tolerance: Tolerance,
-) {
-  downbeat = given else own_downbeat(tempo, hits[if pickup < hits.size { pickup } else { 0 }..])
-  beats = ClickModel { tempo, downbeat }.beats(hits, meter)
-  heard = Performance.to_click(hits, meter, tempo, given.map(time => i128(time)), pickup)
-  (title, _) = read_page(heard, hits, beats, meter, weight, tolerance)
-  expect title.ends_with(", to a click of {F64(tempo.hundredths) / 100.0} beats a minute")
+  trial = Trial { hits: flurry(meter, 300), meter, weight, pickup: each(0, 40), tolerance: 15 }
+  trial.proofread(pulse)
 }
 
 test "a page that's played to a click has full bars and every hit, and earns its scores" (
@@ -377,28 +367,14 @@ test "a page that's played to a click has full bars and every hit, and earns its
   pickup: SmallPickup,
   tolerance: SmallTolerance,
 ) {
-  proofread_to_click(
-    played(strokes),
-    tempo,
-    downbeat.map(time => Int(time)),
-    meter,
-    weight,
-    pickup,
-    tolerance,
-  )
+  trial = Trial { hits: played(strokes), meter, weight, pickup, tolerance }
+  trial.proofread_to_click(tempo, downbeat.map(time => Int(time)))
 }
 
 test "a long, loose page to a click reads back right, wherever its downbeat is" {
   (hundredths, meter, weight) =
     each((2000, 4, 0), (9250, 3, 10), (20_480, 7, 30), (39_999, 1, 1000))
   (downbeat, pickup) = each((none, 0), (none, 40), (some(1), 0), (some(-86_400_000_001), 0))
-  proofread_to_click(
-    flurry(meter, 300),
-    ClickTempo { hundredths },
-    downbeat,
-    meter,
-    weight,
-    pickup,
-    15,
-  )
+  trial = Trial { hits: flurry(meter, 300), meter, weight, pickup, tolerance: 15 }
+  trial.proofread_to_click(ClickTempo { hundredths }, downbeat)
 }
