@@ -23,6 +23,10 @@
 #define AFRESH 10000  /* and one that ends a long pause adds this. */
 #define SLACK 0.6     /* This much of loose playing's error may be luck, and not the tempo. */
 
+/* Another tempo has to fit better than the given one by more than any one onset can add. So a
+   single stray hit doesn't overrule the player, and a take of two hits keeps its tempo. */
+#define MARGIN STRAY
+
 #define REACH 0.12       /* An onset is on the beat if it's within this part of a period. */
 #define PHASE_PULL 0.5   /* How far a beat moves toward its onset, */
 #define PERIOD_PULL 0.15 /* and how far the period follows. */
@@ -136,18 +140,45 @@ static int guess_tempo(const Onset *onsets, size_t count) {
   return best;
 }
 
-static int is_sixteenth_or_triplet(int64_t twelfth) { return twelfth % 3 == 0 || twelfth % 4 == 0; }
+/* The start of a take, which a given tempo is judged by. */
+typedef struct {
+  const int64_t *hits;
+  size_t hit_count;
+  const Onset *onsets;
+  size_t onset_count;
+} Opening;
 
-/* Whether the hits up to `until` are exact sixteenths or eighth-note triplets, if the first of them
-   is `start` twelfths of a beat after a beat. */
-static int is_exact(const int64_t *hits, size_t hit_count, double until, int bpm, int start) {
-  double twelfth = MINUTE / bpm / 12;
-  for (size_t i = 0; i < hit_count && hits[i] <= until; i++) {
-    int64_t elapsed = hits[i] - hits[0], twelfths = llround(elapsed / twelfth);
-    if (llabs(elapsed - llround(twelfths * twelfth)) > EXACT) return 0;
-    if (!is_sixteenth_or_triplet(start + twelfths)) return 0;
+/* It ends at the time of its last onset. */
+static Opening opening_of(const int64_t *hits, size_t hit_count, const Onset *onsets,
+                          size_t onset_count) {
+  Opening opening = {hits, 0, onsets, onset_count < OPENING ? onset_count : OPENING};
+  double end = onsets[opening.onset_count - 1].time;
+  while (opening.hit_count < hit_count && hits[opening.hit_count] <= end) opening.hit_count++;
+  return opening;
+}
+
+/* The position is in twelfths of a beat, counting from a beat. */
+static int is_sixteenth_or_triplet(int64_t position) {
+  return position % 3 == 0 || position % 4 == 0;
+}
+
+/* Whether the hits are exact sixteenths or eighth-note triplets, with the first at this position. */
+static int is_exact_from(const Opening *opening, int bpm, int first_position) {
+  double twelfth_length = MINUTE / bpm / 12;
+  for (size_t i = 0; i < opening->hit_count; i++) {
+    int64_t elapsed = opening->hits[i] - opening->hits[0];
+    int64_t twelfths_elapsed = llround(elapsed / twelfth_length);
+    if (llabs(elapsed - llround(twelfths_elapsed * twelfth_length)) > EXACT) return 0;
+    if (!is_sixteenth_or_triplet(first_position + twelfths_elapsed)) return 0;
   }
   return 1;
+}
+
+/* Whether they're exact from any note of the beat. */
+static int is_exact(const Opening *opening, int bpm) {
+  for (int position = 0; position < 12; position++)
+    if (is_exact_from(opening, bpm, position)) return 1;
+  return 0;
 }
 
 /* Where a note may fall, before or after its nearest beat. Any onset is near to some place at any
@@ -173,39 +204,50 @@ static Fit fit_onset(const Tracker *tracker, const Onset *onset) {
   return best;
 }
 
-/* Adds up how the first `count` onsets fit the beats that the tracker taps. */
-static Fit fit_opening(Tracker tracker, size_t count) {
+/* Whether the beats follow the playing, or keep strictly to the tempo that they start from. */
+typedef enum { DRIFTING, STRICT } Tapping;
+
+/* Adds up how the onsets fit the beats that are tapped from this tempo. */
+static Fit fit_opening(const Opening *opening, double bpm, Tapping tapping) {
+  Tracker tracker = start_tracker(opening->onsets, opening->onset_count, bpm);
   Fit total = {0, 0};
-  for (size_t i = 1; i < count; i++) {
-    while (!is_due(&tracker, &tracker.onsets[i])) advance(&tracker);
-    Fit fit = fit_onset(&tracker, &tracker.onsets[i]);
+  for (size_t i = 1; i < opening->onset_count; i++) {
+    while (!is_due(&tracker, &opening->onsets[i])) {
+      if (tapping == STRICT) tracker.beat += tracker.period;
+      else advance(&tracker);
+    }
+    Fit fit = fit_onset(&tracker, &opening->onsets[i]);
     total.error += fit.error, total.misfit += fit.misfit;
   }
   return total;
 }
 
-/* Returns the given tempo if the opening fits it, or else the best of those that it's near to. */
-static double check_tempo(const int64_t *hits, size_t hit_count, const Onset *onsets, size_t count,
-                          int given) {
-  if (count > OPENING) count = OPENING;
+typedef struct { double bpm; Fit fit; } FittedTempo;
 
-  /* Exact playing always fits, from any note, even if it would be plainer at another tempo. */
-  for (int start = 0; start < 12; start++)
-    if (is_exact(hits, hit_count, onsets[count - 1].time, given, start)) return given;
-
-  double best = given, slowest = ceil(100.0 * given * TEMPO_STEPS / (100 + LEEWAY)) / TEMPO_STEPS;
-  Fit best_fit = {0, INFINITY};
+/* Returns the tempo that fits best, of those that the given one is within LEEWAY of. */
+static FittedTempo best_tempo(const Opening *opening, int given) {
+  FittedTempo best = {given, {0, INFINITY}};
+  double slowest = ceil(100.0 * given * TEMPO_STEPS / (100 + LEEWAY)) / TEMPO_STEPS;
   for (double bpm = slowest; bpm * (100 - LEEWAY) <= 100 * given; bpm += 1.0 / TEMPO_STEPS) {
-    Fit fit = fit_opening(start_tracker(onsets, count, bpm), count);
-    if (fit.misfit < best_fit.misfit) best = bpm, best_fit = fit;
+    Fit fit = fit_opening(opening, bpm, DRIFTING);
+    if (fit.misfit < best.fit.misfit) best = (FittedTempo){bpm, fit};
   }
+  return best;
+}
 
-  /* Other playing fits if it's nearly as good as at the best. It may drift from the given tempo, or
-     keep strictly to it despite a misleading hit. A tracker that hears just one onset is strict. */
-  Fit drifting = fit_opening(start_tracker(onsets, count, given), count);
-  Fit strict = fit_opening(start_tracker(onsets, 1, given), count);
-  double allowed = best_fit.misfit + SLACK * best_fit.error + STRAY;
-  return drifting.misfit <= allowed || strict.misfit <= allowed ? given : best;
+/* The playing may drift from the given tempo, or keep strictly to it despite a misleading hit. */
+static int fits_nearly_as_well(const Opening *opening, int given, Fit best) {
+  double allowed = best.misfit + SLACK * best.error + MARGIN;
+  return fit_opening(opening, given, DRIFTING).misfit <= allowed ||
+         fit_opening(opening, given, STRICT).misfit <= allowed;
+}
+
+/* Returns the given tempo if the opening fits it, or else the best of those that it's near to.
+   Exact playing always fits, even if it would be plainer at another tempo. */
+static double check_tempo(Opening opening, int given) {
+  if (is_exact(&opening, given)) return given;
+  FittedTempo best = best_tempo(&opening, given);
+  return fits_nearly_as_well(&opening, given, best.fit) ? given : best.bpm;
 }
 
 /* Returns how many beats there are, and stores them unless `beats` is NULL. */
@@ -224,10 +266,10 @@ int64_t *beatgrid_find_beats(const int64_t *hits, size_t hit_count, int bpm, siz
                              size_t *beat_count) {
   Onset *onsets = calloc(hit_count, sizeof *onsets);
   if (!onsets) return NULL;
-  size_t count = gather_onsets(hits, hit_count, onsets);
-  double tempo =
-      bpm ? check_tempo(hits, hit_count, onsets, count, bpm) : guess_tempo(onsets, count);
-  Tracker tracker = start_tracker(onsets, count, tempo);
+  size_t onset_count = gather_onsets(hits, hit_count, onsets);
+  double tempo = bpm ? check_tempo(opening_of(hits, hit_count, onsets, onset_count), bpm)
+                     : guess_tempo(onsets, onset_count);
+  Tracker tracker = start_tracker(onsets, onset_count, tempo);
 
   *beat_count = track(tracker, hits[0], hits[hit_count - 1], spare, NULL);
   int64_t *beats = calloc(*beat_count, sizeof *beats);
