@@ -1,6 +1,6 @@
 // A metronome. Each beat is worked out from the downbeat, and not from the beat before it, so that
 // rounding never adds up. Times are in microseconds, on the hits' clock.
-import ./span { Meter }
+import ./span { Meter, beat_slots }
 
 type Hundredths = Int where 2000 <= it <= 40_000
 
@@ -28,7 +28,7 @@ pub ClickTempo is FromText {
 // A beat lasts this long, divided by the tempo's hundredths.
 const hundred_minutes = 100 * 60 * 1_000_000
 
-// Its beats, and their quarters, count from 0 at the downbeat, and are negative before it. The
+// Its beats, and their slots, count from 0 at the downbeat, and are negative before it. The
 // downbeat may be further from the hits than an Int can say.
 pub data Click { tempo: ClickTempo, downbeat: i128 }
 
@@ -37,8 +37,8 @@ pub data Click { tempo: ClickTempo, downbeat: i128 }
 pub fn placed_among(times: [Int], tempo: ClickTempo) -> Click {
   trial = Click { tempo, downbeat: times[0] }
   latenesses = times.filter_map(time => {
-    quarter = trial.nearest_quarter(time)
-    if quarter % 4 == 0 { time - trial.quarter_time(quarter) } else { none }
+    slot = trial.nearest_slot(time)
+    if slot % beat_slots == 0 { time - trial.slot_time(slot) } else { none }
   })
 
   Click { tempo, downbeat: trial.downbeat + median(latenesses) }
@@ -88,8 +88,8 @@ proof fn middle_is_central(value: Int, values: [Int], sorted: [Int]) {
   }
 }
 
-// Returns the beats from the bar that holds the first hit's nearest quarter of a beat, ending with
-// `spare_beats` that follow the last hit.
+// Returns the beats from the bar that holds the first hit's nearest slot, ending with `spare_beats`
+// that follow the last hit.
 pub fn Click.beats(
   self,
   first_hit: Int,
@@ -101,7 +101,7 @@ pub fn Click.beats(
   claim result.is_sorted() and result.size > spare_beats
   claim if spare_beats > 0 { last_hit < result[result.size - spare_beats] }
 
-  first = @nearest_quarter(first_hit).floor_div(4 * meter) * meter
+  first = @nearest_slot(first_hit).floor_div(beat_slots * meter) * meter
 
   // Even the last hit may be a little before the first beat.
   last = max(@beat_at(last_hit), first)
@@ -109,12 +109,12 @@ pub fn Click.beats(
 }
 
 // These are the click's beats, with none left out, from the start of the bar that holds the first
-// hit's nearest quarter of a beat.
+// hit's nearest slot.
 pub spec fn Click.has_beats(self, beats: [Int], first_hit: Int, meter: Meter) -> Bool {
   opaque
-  any quarter: Int {
-    first = quarter.floor_div(4 * meter) * meter
-    @is_nearest_quarter(quarter, first_hit)
+  any slot: Int {
+    first = slot.floor_div(beat_slots * meter) * meter
+    @is_nearest_slot(slot, first_hit)
       and every index, time in beats { @is_beat(first + index, time) }
   }
 }
@@ -135,16 +135,17 @@ spec fn Click.exact_beat_time(self, beat: Int) -> Int {
   @downbeat + (2 * beat * 6_000_000_000 + @tempo.hundredths).floor_div(2 * @tempo.hundredths)
 }
 
-spec fn Click.exact_quarter_time(self, quarter: Int) -> Int {
-  start = @exact_beat_time(quarter.floor_div(4))
-  start + (@exact_beat_time(quarter.floor_div(4) + 1) - start) * quarter.floor_mod(4) / 4
+spec fn Click.exact_slot_time(self, slot: Int) -> Int {
+  start = @exact_beat_time(slot.floor_div(beat_slots))
+  start
+    + (@exact_beat_time(slot.floor_div(beat_slots) + 1) - start) * slot.floor_mod(beat_slots)
+      / beat_slots
 }
 
-// The quarter before this one is no nearer to the time, and the one after it is further.
-spec fn Click.is_nearest_quarter(self, quarter: Int, time: Int) -> Bool {
-  lateness = time - @exact_quarter_time(quarter)
-  -lateness <= time - @exact_quarter_time(quarter - 1)
-    and lateness < @exact_quarter_time(quarter + 1) - time
+// The slot before this one is no nearer to the time, and the one after it is further.
+spec fn Click.is_nearest_slot(self, slot: Int, time: Int) -> Bool {
+  lateness = time - @exact_slot_time(slot)
+  -lateness <= time - @exact_slot_time(slot - 1) and lateness < @exact_slot_time(slot + 1) - time
 }
 
 // It's rounded to a microsecond, halfway to the later.
@@ -164,24 +165,24 @@ fn Click.beat_at(self, time: Int) -> Int {
 }
 
 // It's rounded down, as it is when a page's hits are snapped.
-fn Click.quarter_time(self, quarter: Int) -> Int {
-  claim result == @exact_quarter_time(quarter)
+fn Click.slot_time(self, slot: Int) -> Int {
+  claim result == @exact_slot_time(slot)
 
-  beat = quarter.floor_div(4)
+  beat = slot.floor_div(beat_slots)
   start = @beat_time(beat)
-  start + (@beat_time(beat + 1) - start) * quarter.floor_mod(4) / 4
+  start + (@beat_time(beat + 1) - start) * slot.floor_mod(beat_slots) / beat_slots
 }
 
 // Halfway goes to the later.
-fn Click.nearest_quarter(self, time: Int) -> Int {
-  claim @is_nearest_quarter(result, time)
+fn Click.nearest_slot(self, time: Int) -> Int {
+  claim @is_nearest_slot(result, time)
 
-  var quarter = 4 * @beat_at(time)
-  while 2 * time >= @quarter_time(quarter) + @quarter_time(quarter + 1) {
-    invariant 2 * time >= @exact_quarter_time(quarter - 1) + @exact_quarter_time(quarter)
+  var slot = beat_slots * @beat_at(time)
+  while 2 * time >= @slot_time(slot) + @slot_time(slot + 1) {
+    invariant 2 * time >= @exact_slot_time(slot - 1) + @exact_slot_time(slot)
 
-    quarter += 1
+    slot += 1
   }
 
-  quarter
+  slot
 }

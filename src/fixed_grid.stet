@@ -1,10 +1,10 @@
 // The old version: each hit is written where the C module snapped it.
 import ./notation { Draft, Notation, ticks_in }
-import ./performance { Performance, later_tick_is_no_earlier, slot_ticks }
+import ./performance { Performance, later_tick_is_no_earlier }
 import ./plan { Rival, end_of_nearest, follow, follow_all, follow_bars }
 import ./reader
 import ./score { Weight, total_cost }
-import ./span { Span }
+import ./span { Span, slot_ticks }
 
 pub fn write(heard: Performance) -> Notation {
   claim terminates

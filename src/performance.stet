@@ -3,11 +3,7 @@
 import ./click { Click, ClickTempo }
 import ./old_module { OldModule, Tempo }
 import ./recording { Hit, HitTime }
-import ./span { Meter, beat_ticks }
-
-// The old module's grid has four slots to a beat.
-const beat_slots = 4
-pub const slot_ticks = beat_ticks / beat_slots
+import ./span { Meter, beat_slots, beat_ticks, slot_ticks }
 
 // How many of a take's hits come before beat one.
 pub type Pickup = Int where 0 <= it <= 1000

@@ -1,7 +1,7 @@
 // Every notation that the search could have chosen, and what each would cost. Only claims use this.
-import ./performance { Performance, slot_ticks }
+import ./performance { Performance }
 import ./score { Cost, Weight, note_cost }
-import ./span { Span, beat_ticks }
+import ./span { Span, beat_ticks, slot_ticks }
 
 // Which spans to divide, and into how many parts. Any other span is one note or rest.
 pub type Plan =

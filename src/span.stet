@@ -7,6 +7,13 @@ const whole_ticks = 4 * beat_ticks
 const shortest_ticks = whole_ticks / 64
 pub const max_tick = 1 << 56  // the largest Size
 
+// A slot is a quarter of a beat, which is the step of the old module's grid.
+pub const beat_slots = 4
+pub const slot_ticks = beat_ticks / beat_slots
+
+// Code and claims both count in slots, so they'd agree on a wrong length for one.
+claim 4 * slot_ticks == beat_ticks and beat_slots * slot_ticks == beat_ticks
+
 // The number of beats in a bar.
 pub type Meter = Int where 1 <= it <= 32
 
