@@ -8,12 +8,12 @@ import ./fixed_grid
 import ./notation { Notation }
 import ./old_module { Tempo }
 import ./performance { Performance, Pickup }
-import ./recording { ClockTime, Hit }
+import ./recording { ClockTime }
 import ./score { Weight, total_cost }
 import ./search
 import ./sheet { Page, Settings }
 import ./span { Meter }
-import ./takes
+import ./takes { Take }
 import ./timing { Tolerance }
 
 // Writes drum hits as notation. Each line of FILE or standard input is a hit, such as
@@ -52,6 +52,7 @@ fn read_input(file: cli.FileOrDash?) -> Text {
 }
 
 type NotText {}
+type NoHits {}
 
 fn run(options: Options) {
   // There's a page for each take of the hits that were read, under the options that were given.
@@ -78,6 +79,8 @@ fn run(options: Options) {
   claim if succeeds { io.write_stdout returned _ }
 
   recorded = recording.parse(read_input(options.file))
+  if recorded.hits.is_empty() { fail NoHits {} }
+
   pages = takes.split(recorded.hits).map(played => write_page(played, recorded.start, options))
   settings = Settings {
     weight: options.weight,
@@ -89,7 +92,7 @@ fn run(options: Options) {
 }
 
 // It's given just one take's hits, so that no other take can change the page.
-fn write_page(hits: [Hit], start: ClockTime, options: Options) -> Page {
+fn write_page(hits: Take, start: ClockTime, options: Options) -> Page {
   claim if succeeds {
     result.heard.hits == hits and result.heard.meter == options.meter
   }
@@ -139,6 +142,7 @@ fn main() -> u8 {
   run(options) catch e {
     return match e {
       NotText(_) => report(1, "the recording isn't UTF-8 text")
+      NoHits(_) => report(1, "the recording has no hits")
       recording.BadLine(line) => report(1, "line {line.number}: {line.problem.message}")
       performance.Problem(problem) => report(1, problem.message)
       io.Error(error) if error.reason is :closed => 141  // Stop quietly after `| head`.

@@ -2,14 +2,14 @@
 // the rest of the program can rely on them.
 import ./click { Click, ClickTempo }
 import ./old_module { OldModule, Tempo }
-import ./recording { Hit, HitTime }
+import ./recording { Hit, HitTime, in_played_order }
 import ./span { Meter, beat_slots, beat_ticks, slot_ticks }
+import ./takes { Take }
 
 // How many of a take's hits come before beat one.
 pub type Pickup = Int where 0 <= it <= 1000
 
 pub table Problem | message: Str {
-  no_hits         | "the recording has no hits"
   bad_beats       | "the C module found beats that are out of order or don't cover the hits"
   bad_slots       | "the C module lost, reordered or misplaced a hit"
 }
@@ -32,10 +32,6 @@ pub type Performance {
   claim if @click is some(played_to) { played_to.has_beats(@beats, @hits[0].time, @meter) }
   claim @slots.is_sorted() and @beats.is_sorted() and @bar_count * @meter < @beats.size
 
-pub spec fn in_played_order(hits: [Hit]) -> Bool {
-  every i in 1..hits.size { hits[i - 1].time <= hits[i].time }
-}
-
 // The hit after the pickup is on a bar line, and the first hit was played in the first bar.
 pub spec fn Performance.has_pickup(self, pickup: Int) -> Bool {
   beat_one = @hits.get(pickup) else @hits[0]
@@ -44,17 +40,15 @@ pub spec fn Performance.has_pickup(self, pickup: Int) -> Bool {
 }
 
 pub fn Performance.new(
-  take hits: List<Hit>,
+  take hits: Take,
   meter: Meter,
   tempo: Tempo?,
   pickup: Pickup = 0,
 ) -> Performance {
-  require every i in 1..hits.size { hits[i - 1].time <= hits[i].time }
   claim if succeeds { result.hits == old hits and result.meter == meter }
   claim if succeeds { result.has_pickup(pickup) and result.click is none }
 
-  if hits.is_empty() { fail Problem.no_hits }
-  times: List<Int> = hits.map(hit => hit.time)
+  times = times_of(hits)
   on_beat_one = pickup_size(hits, pickup)
 
   // These beats finish the last hit's bar, and the spare one after it.
@@ -72,13 +66,12 @@ pub fn Performance.new(
 
 // Takes the beats from a click, and doesn't look for them in the playing.
 pub fn Performance.to_click(
-  take hits: List<Hit>,
+  take hits: Take,
   meter: Meter,
   tempo: ClickTempo,
   downbeat: i128?,
   pickup: Pickup,
 ) -> Performance {
-  require every i in 1..hits.size { hits[i - 1].time <= hits[i].time }
   claim if succeeds { result.hits == old hits and result.meter == meter }
   claim if succeeds {
     result.click is some(used)
@@ -86,8 +79,7 @@ pub fn Performance.to_click(
       and if downbeat is some(given) { used.downbeat == given }
   }
 
-  if hits.is_empty() { fail Problem.no_hits }
-  times: List<Int> = hits.map(hit => hit.time)
+  times = times_of(hits)
   placed = match downbeat {
     some(given) => Click { tempo, downbeat: given }
     none => click.placed_among(times[pickup_size(hits, pickup)..], tempo)
@@ -96,26 +88,21 @@ pub fn Performance.to_click(
   snapped(hits, meter, placed, placed.beats(times[0], times[times.size - 1], meter, 2 * meter))
 }
 
+fn times_of(hits: [Hit]) -> List<Int> { hits.map(hit => hit.time) }
+
 // A take that would be all pickup, such as a tap to check the pads, has none.
 fn pickup_size(hits: [Hit], pickup: Pickup) -> Size {
   if hits.size > pickup { pickup } else { 0 }
 }
 
 // The beats have to end with two bars' worth that follow the last hit.
-fn snapped(
-  take hits: List<Hit>,
-  meter: Meter,
-  source: Click?,
-  take beats: List<Int>,
-) -> Performance {
-  proved require hits.size > 0 and in_played_order(hits)
+fn snapped(take hits: Take, meter: Meter, source: Click?, take beats: List<Int>) -> Performance {
   proved require beats.is_sorted() and beats.size > 2 * meter
   proved require hits[hits.size - 1].time < beats[beats.size - 2 * meter]
   proved require if source is some(played_to) { played_to.has_beats(beats, hits[0].time, meter) }
 
   closing_beat = beats.size - 2 * meter
-  times: List<Int> = hits.map(hit => hit.time)
-  slots = OldModule.snap(times, beats)
+  slots = OldModule.snap(times_of(hits), beats)
   if slots.size != hits.size
       or not slots.is_sorted()
       or not slots.all(slot => 0 <= slot <= closing_beat * beat_slots)

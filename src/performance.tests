@@ -13,11 +13,6 @@ test "ticks follow the beats as the tempo changes" {
     == [0, 200_000, 600_000, 800_000, 1_000_000]
 }
 
-test "an empty recording never reaches the C module" {
-  expect Performance([], 4, none) fails :no_hits
-  expect OldModule.find_beats never called
-}
-
 test "beats that are missing, repeated, late or too few are refused" {
   wrong: List<List<Int>> = [[], [0, 9000, 9000], [1, 9000, 18_000], [0, 5000, 9000]]
   OldModule.find_beats.answer_next(wrong[each(0..4)])

@@ -9,6 +9,10 @@ pub type HitTime = Int where 0 <= it <= max_micros
 
 pub data Hit { time: HitTime, pad: Text }
 
+pub fn in_played_order(hits: [Hit]) -> Bool {
+  every i in 1..hits.size { hits[i - 1].time <= hits[i].time }
+}
+
 // A time on the recording's own clock, written like a hit's.
 pub data ClockTime { micros: Int }
 
@@ -49,9 +53,7 @@ pub fn parse(text: Str) -> Recording {
     }
   }
 
-  claim if succeeds {
-    every i in 1..result.hits.size { result.hits[i - 1].time <= result.hits[i].time }
-  }
+  claim if succeeds { in_played_order(result.hits) }
 
   lines = text.lines()
   var entries = List<Entry>()

@@ -1,13 +1,15 @@
 // A recording can't tell a rest from a break, so the length of the silence decides.
-import ./recording { Hit }
+import ./recording { Hit, in_played_order }
 
 const longest_rest_micros = 10_000_000
 
-// Cuts the hits, which are in order of time, at each break. No hits at all are one empty take.
-pub fn split(hits: [Hit]) -> List<List<Hit>> {
+pub type Take = List<Hit> where not it.is_empty() and in_played_order(it)
+
+// Cuts the hits, which are in order of time, at each break.
+pub fn split(hits: [Hit]) -> List<Take> {
   claim are_takes_of(result, hits)
 
-  var takes = List<List<Hit>>(), first = 0
+  var takes = List<Take>(), first = 0
   for at in 1..hits.size {
     if hits[at].time - hits[at - 1].time > longest_rest_micros {
       takes.push(hits[first..at])
@@ -15,12 +17,12 @@ pub fn split(hits: [Hit]) -> List<List<Hit>> {
     }
   }
 
-  takes.push(hits[first..])
+  if first < hits.size { takes.push(hits[first..]) }
   takes
 }
 
 // Every hit is in exactly one take, and takes end at just the silences of over 10 seconds.
-pub spec fn are_takes_of(takes: [List<Hit>], hits: [Hit]) -> Bool {
+pub spec fn are_takes_of(takes: [Take], hits: [Hit]) -> Bool {
   takes.flat_map(played => played) == hits
     and (every played in takes { has_no_break(played) })
     and every i in 1..takes.size { is_break_between(takes[i - 1], takes[i]) }

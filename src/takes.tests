@@ -5,6 +5,7 @@ fn sizes(micros: [Int]) -> List<Int> {
 }
 
 test sizes {
+  []                                     => []
   [0]                                    => [1]
   [0, 10_000_000, 20_000_000]            => [3]
   [0, 10_000_001, 20_000_002]            => [1, 1, 1]

@@ -27,6 +27,14 @@ test "bad input is reported, and nothing is printed" with scenarios {
   })
 }
 
+test "an empty recording never reaches the C module" with scenarios {
+  with_tool(() => {
+    expect run_command(each("", "--click 120")) == refusal(1, "the recording has no hits")
+    expect OldModule.find_beats never called
+    expect OldModule.snap never called
+  })
+}
+
 test "a refusal in a later take prints nothing of the earlier ones" with scenarios {
   with_tool(() => {
     expect run_command("", input: "0 kick\n0.6 snare\n30 kick\nsoon snare\n")
