@@ -136,10 +136,9 @@ spec fn Click.exact_beat_time(self, beat: Int) -> Int {
 }
 
 spec fn Click.exact_slot_time(self, slot: Int) -> Int {
-  start = @exact_beat_time(slot.floor_div(beat_slots))
-  start
-    + (@exact_beat_time(slot.floor_div(beat_slots) + 1) - start) * slot.floor_mod(beat_slots)
-      / beat_slots
+  beat = slot.floor_div(beat_slots)
+  start = @exact_beat_time(beat)
+  start + (@exact_beat_time(beat + 1) - start) * slot.floor_mod(beat_slots) / beat_slots
 }
 
 // The slot before this one is no nearer to the time, and the one after it is further.

@@ -51,8 +51,7 @@ pub fn Performance.new(
   times = times_of(hits)
   on_beat_one = pickup_size(hits, pickup)
 
-  // These beats finish the last hit's bar, and the spare one after it.
-  found = found_beats(times[on_beat_one..], tempo, 2 * meter)
+  found = found_beats(times[on_beat_one..], tempo, spare_beat_count(meter))
   earlier = pickup_beats(times[0], found[0], found[1] - found[0], meter)
   spec pickup_bars = earlier.size / meter
   heard = snapped(hits, meter, none, earlier + found)
@@ -85,7 +84,8 @@ pub fn Performance.to_click(
     none => click.placed_among(times[pickup_size(hits, pickup)..], tempo)
   }
 
-  snapped(hits, meter, placed, placed.beats(times[0], times[times.size - 1], meter, 2 * meter))
+  beats = placed.beats(times[0], times[times.size - 1], meter, spare_beat_count(meter))
+  snapped(hits, meter, placed, beats)
 }
 
 fn times_of(hits: [Hit]) -> List<Int> { hits.map(hit => hit.time) }
@@ -95,13 +95,16 @@ fn pickup_size(hits: [Hit], pickup: Pickup) -> Size {
   if hits.size > pickup { pickup } else { 0 }
 }
 
-// The beats have to end with two bars' worth that follow the last hit.
+// How many beats have to follow the last hit, to finish its bar and the spare one after it.
+fn spare_beat_count(meter: Meter) -> Size { 2 * meter }
+
+// The beats have to end with the spare ones.
 fn snapped(take hits: Take, meter: Meter, source: Click?, take beats: List<Int>) -> Performance {
-  proved require beats.is_sorted() and beats.size > 2 * meter
-  proved require hits[hits.size - 1].time < beats[beats.size - 2 * meter]
+  proved require beats.is_sorted() and beats.size > spare_beat_count(meter)
+  proved require hits[hits.size - 1].time < beats[beats.size - spare_beat_count(meter)]
   proved require if source is some(played_to) { played_to.has_beats(beats, hits[0].time, meter) }
 
-  closing_beat = beats.size - 2 * meter
+  closing_beat = beats.size - spare_beat_count(meter)
   slots = OldModule.snap(times_of(hits), beats)
   if slots.size != hits.size
       or not slots.is_sorted()
