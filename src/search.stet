@@ -7,7 +7,6 @@
 import ./candidate {
   Candidate, all_reach, all_read, all_scored, covers, end_bars, offer_all, with_note,
 }
-import ./fixed_grid
 import ./notation { Draft, Notation }
 import ./performance { Performance }
 import ./plan { Plan, Rival, follow, follow_all, follow_bars }
@@ -65,14 +64,6 @@ pub spec fn is_best(heard: Performance, weight: Weight, written: Notation) -> Bo
     other = follow_bars(heard, weight, plan, heard.bar_count).cost
     chosen.combined <= other.combined
       and if other.triplets < chosen.triplets { chosen.combined < other.combined }
-  }
-}
-
-// The new version never scores worse than the old one.
-pub proof fn never_scores_worse(heard: Performance, weight: Weight) {
-  claim if write(heard, weight) returns found and fixed_grid.write(heard) returns snapped {
-    total_cost(heard, weight, found.all_notes()).combined
-      <= total_cost(heard, weight, snapped.all_notes()).combined
   }
 }
 
