@@ -17,7 +17,7 @@ with `#` starts a comment, so `tom#2` is a pad, but `tom #2` is just `tom`.
 | Option | Default | Meaning |
 |-|-|-|
 | `--meter BEATS` | 4 | Quarter-note beats in a bar. |
-| `--bpm TEMPO` | guessed | The tempo at the start of each take, to within 8%, or closer for some playing (see "Giving a tempo"). It's then followed as it drifts. The guess leans toward 100, so give this if you play slower than about 70 or faster than about 120, syncopate heavily or tap evenly on one pad. |
+| `--bpm TEMPO` | guessed | The tempo at the start of each take, to within 8%, or closer for some playing (see "Giving a tempo"). It's then followed as it drifts. |
 | `--click TEMPO` | none | The tempo of the metronome that you played to, from 20 to 400, with at most two decimals. The beats are then the click's, and aren't found or followed. It can't be given with `--bpm`. |
 | `--downbeat SECONDS` | placed by each take | A time when the click played beat one, on the recording's clock. It may be before, among or after the hits, and holds for every take. It needs `--click`, and can't be given with a `--pickup` above 0. |
 | `--clutter MS` | 10 | How many milliseconds of error are as bad as a point of clutter. Raise it for plainer notation. |
@@ -28,7 +28,7 @@ with `#` starts a comment, so `tom#2` is a pad, but `tom #2` is just `tom`.
 It exits with 1 for a recording that it can't use, and 2 for a bad option or a failed read or write.
 
 ## Rests and breaks
-A recording can't tell a rest from a break, so there are two limits:
+A recording can't tell a rest from a break, or from a slip, so there are three limits:
 - **A silence of more than 10 seconds,** on all pads together, starts a new **take**, even if you meant
   it as a rest. Each take gets the page that it would get alone, so its tempo starts afresh and its
   bars count from 1. If there are several, each has a heading such as `=== take 2 of 3 ===`.
@@ -37,8 +37,17 @@ A recording can't tell a rest from a break, so there are two limits:
   quarter of a beat, and from halfway to the longer, so a slightly long eight is still eight. A pickup's
   beats are only counted back, so a silence there doesn't move them. With `--click`, every rest is
   counted exactly.
+- **Without a click, coming back early or late from a rest can spoil every later bar,** with no warning.
+  If you play eighths at 100, rest for a bar and come back 80 ms early, the beats stay where they were.
+  All of your later eighths are then written as triplets, however steady they are.
 
 ## Giving a tempo
+Without `--bpm` or `--click`, the tempo is guessed, and the guess leans toward 100. So give `--bpm` if
+you play slower than about 70 or faster than about 120, syncopate heavily or tap evenly on one pad.
+**Even triplets on two pads, half notes and half-time grooves may need it between 70 and 120 too.**
+Triplets at 80 that alternate between two pads are guessed to be eighths at 120, and half notes at 100
+are guessed to be quarter notes at 50.
+
 If a take's opening fits your `--bpm`, the take starts from it, even if you syncopate. Exact sixteenths
 and eighth-note triplets always fit their true tempo. Otherwise it starts from the tempo that fits best,
 of those that yours is within 8% of. That's a guess, and there's no warning when it's wrong, so give the
@@ -49,6 +58,9 @@ true tempo if you know it.
 | a groove, a clave, or steady whole, half or quarter notes, eighths, eighth-note triplets or sixteenths | 8% |
 | sextuplets, quarter-note triplets, a run of dotted eighths, or just a few whole notes | 3% |
 | 32nds, loose or sparse syncopation, or hits that are two bars apart | 1%, and now and then exact |
+
+**That table is for tight playing.** With about 10 ms of looseness and a `--bpm` that was 8% out, a
+quarter or more of simulated takes of steady sixteenths got the wrong beats.
 
 Some playing is exact at two tempos, and then yours wins. Whole notes at 80 are also a hit on every 17th
 sixteenth at 85, so that's what `--bpm 85` writes.
@@ -62,6 +74,10 @@ hit, so a slightly early downbeat adds no bar.
   is 75 ms at 100. Otherwise the whole take is measured from that hit, with no warning. Your good hits
   are written on the wrong notes, so steady eighths may become triplets or off-beat sixteenths, and
   `--timing` may mark them all early or late, and not the bad one. `--downbeat` avoids this.
+- **Without `--downbeat`, a flam's grace note can place the downbeat.** If you play a flam on every
+  click, with its grace note 30 ms ahead, `--timing 10` marks every main stroke late.
+- **A 32nd-note pickup is written on the downbeat,** even with `--pickup` or `--downbeat`. Its nearest
+  quarter of a beat is the downbeat, so no bar is added for it.
 - **The tempo must be the click's exactly.** Nothing corrects it, so `--click 120` for a metronome at
   120.1 is half a beat out after five minutes.
 - **Only `--downbeat` can show that you're ahead of the click throughout,** or behind it. Without it,
@@ -136,6 +152,10 @@ and `bar` is where that's written.
 
 **A hit that's loose enough to be written on another note is judged against that note.** So a very
 late eighth may show as an early sixteenth, or as one that's on time.
+
+**An exact 32nd can be marked too, if it scores better on the beat.** At 100, a lone 32nd just before
+a beat is written on that beat, and marked 75 ms early. A lower `--clutter`, such as 5, writes it as you
+played it.
 
 ## What's proved
 The proofs are about each take's page as it's worked out, before it's turned into text. They hold
