@@ -1,29 +1,73 @@
 # drumscribe
-Writes a drummer's recorded hits as text notation, twice. The old version comes from a C module that
-finds the beats and snaps each hit to a quarter of a beat, which mangles triplets. The new version
-keeps those beats, and searches each bar's nested divisions into two or three for the best trade
-between timing error and clutter.
+drumscribe is a command for drummers who record the times of their hits, and want to see what they
+played written down. It prints each recording as text notation, twice. The old version comes from a C
+module that finds the beats and snaps each hit to a quarter of a beat, which mangles triplets. The new
+version keeps those beats, and divides each bar into nested twos and threes, for the best trade between
+timing error and clutter.
 
-## Running it
-Building needs a C compiler. Keep the folder tmp/main.foreign beside the program.
+## An example
+Building needs Stet and a C compiler. From this folder, these commands build the program, and give it a
+triplet on the snare that ends with the snare and the kick together:
 
     stet build
-    tmp/main samples/fill.txt
-    printf '0 snare\n0.2 snare\n0.4 snare\n0.6 kick\n' | tmp/main --bpm 100 --meter 2
+    tmp/main --meter 2 <<EOF
+    0 snare
+    0.2 snare
+    0.4 snare
+    0.6 snare
+    0.6 kick
+    EOF
+
+It prints this page:
+
+    5 hits in 1 bar of 2/4, at about 100 beats a minute
+
+    == old: snapped to quarters of a beat ==
+
+    bar 1, score 200.0
+    beat    1                2
+    length  16  16  16r  16  4
+    kick    .   .   .    .   x
+    snare   x   x   .    x   x
+
+    == new: divided into twos and threes ==
+
+    bar 1, score 90.0
+    beat      1         2
+    length  3[8  8  8]  4
+    kick      .  .  .   x
+    snare     x  x  x   x
+
+    == score: error in ms + 10 * clutter, and lower is better ==
+
+         error  clutter  triplets  score
+    old  100.0       10         0  200.0
+    new    0.0        9         1   90.0
+
+Each pad has a row, in which `x` is a hit. The old version forces the triplet onto sixteenths, and the
+new one writes it as three eighths in a bracket, which scores better. "Reading it" explains the rest.
+
+It's proved that each version holds every hit once and in order, that each bar adds up, and that a
+triplet is only written where it improves the score. Finding the beats, reading the recording and
+printing the page are only tested. The last three sections give the details.
+
+## Running it
+The program reads the file that you name, as in `tmp/main samples/fill.txt`, or else standard input. If
+you move it, keep the folder tmp/main.foreign beside it.
 
 Each line of a recording is a time in seconds and a one-word name for the pad. A word that begins
 with `#` starts a comment, so `tom#2` is a pad, but `tom #2` is just `tom`.
 
 | Option | Default | Meaning |
 |-|-|-|
-| `--meter BEATS` | 4 | Quarter-note beats in a bar. |
-| `--bpm TEMPO` | guessed | The tempo at the start of each take, to within 8%, or closer for some playing (see "Giving a tempo"). It's then followed as it drifts. |
-| `--click TEMPO` | none | The tempo of the metronome that you played to, from 20 to 400, with at most two decimals. The beats are then the click's, and aren't found or followed. It can't be given with `--bpm`. |
-| `--downbeat SECONDS` | placed by each take | A time when the click played beat one, on the recording's clock. It may be before, among or after the hits, and holds for every take. It needs `--click`, and can't be given with a `--pickup` above 0. |
-| `--clutter MS` | 10 | How many milliseconds of error are as bad as a point of clutter. Raise it for plainer notation. |
-| `--pickup HITS` | 0 | How many hits of each take come before beat one, from 0 to 1000. Hits at the same instant each count. They're written in whole bars, which are counted back at the tempo of the first beat, or of the click. A take with no more hits than this has no pickup. |
-| `--timing MS` | none | Marks the hits that are more than this many milliseconds early or late, from 0 to 1000, and adds a table of your timing. It works with or without a click. |
-| `--dots` | off | Writes a note and a rest of the next shorter value as one dotted note, so `8 16r 16` becomes `8. 16`. It takes no value, goes with any other option, and changes no hit, score or timing. |
+| `--meter BEATS` | 4 | A bar has this many quarter-note beats. |
+| `--bpm TEMPO` | guessed | Each take starts near this tempo, which is then followed as it drifts. It has to be within 8%, or closer for some playing (see "Giving a tempo"). |
+| `--click TEMPO` | none | You played to a metronome at this tempo, from 20 to 400, with at most two decimals. The beats are then the click's, and aren't found or followed. It can't be given with `--bpm`. |
+| `--downbeat SECONDS` | placed by each take | The click played beat one at this time, on the recording's clock. It may be before, among or after the hits, and holds for every take. It needs `--click`, and can't be given with a `--pickup` above 0. |
+| `--clutter MS` | 10 | This many milliseconds of error are as bad as a point of clutter. Raise it for plainer notation. |
+| `--pickup HITS` | 0 | This many hits of each take come before beat one, from 0 to 1000. Hits at the same instant each count. They're written in whole bars, which are counted back at the tempo of the first beat, or of the click. A take with no more hits than this has no pickup. |
+| `--timing MS` | none | Hits that are more than this many milliseconds early or late are marked, and a table of your timing is added. It may be from 0 to 1000, and works with or without a click. |
+| `--dots` | off | A note and a rest of the next shorter value are written as one dotted note, so `8 16r 16` becomes `8. 16`. It takes no value, goes with any other option, and changes no hit, score or timing. |
 
 It exits with 1 for a recording that it can't use, and 2 for a bad option or a failed read or write.
 
@@ -84,7 +128,7 @@ hit, so a slightly early downbeat adds no bar.
   the downbeat moves with your playing.
 
 ## Reading it
-Here is the sample's second bar, in the old version and then the new:
+Here is the second bar of samples/fill.txt, in the old version and then the new:
 
     bar 2, score 512.1
     beat    1                2               3           4
@@ -160,18 +204,18 @@ played it.
 ## What's proved
 The proofs are about each take's page as it's worked out, before it's turned into text. They hold
 whatever the C module answers. They leave three things to tests:
-- **That the beats are the ones you meant,** unless you give both `--click` and `--downbeat`. A page can
-  keep every rule below, and still have the wrong tempo or bar lines.
-- **Reading:** that a good recording is accepted, and that each hit gets the time on its own line.
-- **Printing:** that the text shows the notes and figures that were worked out.
+- **It isn't proved that the beats are the ones you meant,** unless you give both `--click` and
+  `--downbeat`. A page can keep every rule below, and still have the wrong tempo or bar lines.
+- **Reading isn't proved** to accept a good recording, or to give each hit the time on its own line.
+- **Printing isn't proved** to show the notes and figures that were worked out.
 
-Hits and takes:
+These rules are proved of hits and takes:
 - Each pad has one hit for each line of the recording that names it.
 - Every hit is in exactly one take. A take ends at every silence of over 10 seconds, and at no shorter
   one. Each take has one page, in time order, which holds only its own hits.
 - Both versions hold every hit of the take exactly once, pickup or not, in the order of their times.
 
-Beats and bars:
+These are proved of beats and bars:
 - Without a click, a bar line falls exactly on the first hit after the pickup, or on the take's first
   hit if there's no pickup. The take's first hit falls in bar 1, so no bar is added that isn't needed.
 - With a click, the beats keep its tempo to the nearest microsecond, and never drift. They're counted
@@ -182,7 +226,7 @@ Beats and bars:
 - Each note starts where the one before it ends, and is in just the triplets that its brackets show.
   Each triplet takes the time of one plain note, and ends in its own bar.
 
-Scores:
+These are proved of scores:
 - A version's score is the measure under "Reading it", given the time at which each note falls.
 - No way of dividing the bars scores better than the new version, and any with fewer triplets scores
   worse. Those ways start from the fewest whole, half and quarter notes that fill a bar. They divide any
@@ -209,23 +253,26 @@ beats that it found rise and cover each take from beat one on, and it snapped ev
 the nearest quarter of a beat.
 
 ## What's only tested
-- Reading the options, the file, its line endings and each line's time, accepting good ones and
-  refusing bad ones. That includes rounding each time to its nearest microsecond, so that moving the
-  clock by whole microseconds changes no page.
-- Printing. A test reads whole pages back, on steady, uneven and found beats and to a click. From the
-  text, it checks the lengths, brackets, beat row, rest marks and hits, and works out every printed score.
-- The timing's signs, its other figures, its printed table, and that asking for it changes no note and
-  no score. The same test works them out from the page without timing.
-- Which notes get a dot, how it's printed, and that `--dots` changes no sign, no score and no figure in
-  the timing table. The same test works out the page with dots from the page without.
-- That a take gets the page that it would get alone, whatever is played in the others, and its heading.
-- That a page with no click uses the beats that the C module finds without the pickup, and counts back
-  by the first.
-- Where a take places its own downbeat, and that `--downbeat` is on the same clock as the lines. Picking
-  the median is proved, but not which hits' latenesses it's picked from.
-- That a beat's parts are evenly spaced in time, and that each hit is printed on its nearest note.
-- That the old version puts each hit where the C module did, and that the page leaves out only silent
-  bars at the end, and their scores.
-- The C module's beat finding, including the tempo that it starts from and how it counts a long silence,
-  and that its real answers pass the checks.
-- That the program doesn't panic, and copes with a recording of 24 hours.
+These hold in the tests, but aren't proved:
+- Good options, files, line endings and times are accepted, and bad ones are refused. Each time is
+  rounded to its nearest microsecond, so moving the clock by whole microseconds changes no page.
+- The printed page is right. A test reads whole pages back, on steady, uneven and found beats and to a
+  click. From the text, it checks the lengths, brackets, beat row, rest marks and hits, and works out
+  every printed score.
+- The timing's signs, its other figures and its printed table are right, and asking for it changes no
+  note and no score. The same test works them out from the page without timing.
+- The right notes get a dot, and `--dots` changes no sign, no score and no figure in the timing table.
+  The same test works out the page with dots from the page without.
+- A take gets its heading, and the page that it would get alone, whatever is played in the others.
+- A page with no click uses the beats that the C module finds without the pickup, and counts back by the
+  first.
+- A take places its own downbeat as "Playing to a click" says, and `--downbeat` is on the same clock as
+  the lines. Picking the median is proved, but not which hits' latenesses it's picked from.
+- A beat's parts are evenly spaced in time, and each hit is printed on its nearest note.
+- The old version puts each hit where the C module did. The page leaves out only silent bars at the end,
+  and their scores.
+- The C module finds the beats of the playing that was tried, starts from the right tempo and counts a
+  long silence as described above. Its real answers pass the checks.
+- The program doesn't panic, and copes with a recording of 24 hours.
+
+`stet prove --thorough` checks the proofs, and `stet test --thorough --scripts` runs the tests.
